@@ -1,0 +1,115 @@
+// The moments that can still be read, and the pins and snapshots that hold on to them.
+import ./place { Place }
+import ./versions { Neighbors }
+
+// Moments are numbered from 1 in the order that they're written, and a number is never used again.
+pub type Number = Int where it >= 1
+
+// A retained moment. `own_bytes` is what giving it up would free, once there's a later one.
+pub data Retained { number: Number, time: Moment, record: Place, own_bytes: Int }
+
+// A pin is saved in a record, while a snapshot ends with its session.
+pub type HoldKind = pin(record: Place) | snapshot
+pub data Hold { moment: Int, kind: HoldKind }
+
+// Why a moment can't be read. `before` is none if every earlier moment has been discarded too.
+pub type Unreadable = discarded(before: Int?, after: Int) | never_written
+
+pub type Timeline {
+  pub readonly moments: List<Retained> = [],
+  pub readonly holds: Map<Text, Hold> = Map(),
+}
+  claim every i in 0..@moments.size {
+    every j in 0..i { @moments[j].number < @moments[i].number }
+  }
+
+  // Whatever a pin or an open snapshot names is retained.
+  claim every _, hold in @holds {
+    any retained in @moments { retained.number == hold.moment }
+  }
+
+  // The latest moment is never given up.
+  claim every method { @latest() >= (old self).latest() }
+
+pub fn Timeline.new() -> Timeline { Timeline {} }
+
+pub spec fn Timeline.has(self, number: Int) -> Bool {
+  any retained in @moments { retained.number == number }
+}
+
+// Returns the latest moment's number, or 0 if nothing has been written.
+pub fn Timeline.latest(self) -> Int {
+  if @moments.is_empty() { 0 } else { @moments[@moments.size - 1].number }
+}
+
+// Returns a moment's index in `moments`.
+pub fn Timeline.find(self, number: Int) -> Int fails Unreadable {
+  claim succeeds == @has(number)
+  claim if succeeds {
+    0 <= result < @moments.size and @moments[result].number == number
+  }
+
+  claim (fails Unreadable.never_written) == (number < 1 or number > @latest())
+
+  // A refusal names the nearest retained moment on each side.
+  claim if fails Unreadable.discarded(before, after) {
+    (before else 0) < number < after
+      and @has(after)
+      and (if before is some(earlier) { @has(earlier) })
+      and every retained in @moments { not ((before else 0) < retained.number < after) }
+  }
+
+  if number < 1 or number > @latest() { fail Unreadable.never_written }
+  index = @moments.partition_point(retained => retained.number < number)
+  if @moments[index].number == number { return index }
+
+  before: Int? = if index == 0 { none } else { @moments[index - 1].number }
+  fail Unreadable.discarded(before, @moments[index].number)
+}
+
+pub fn Timeline.neighbors(self, index: Int) -> Neighbors {
+  require 0 <= index < @moments.size - 1
+
+  Neighbors {
+    before: if index == 0 { 0 } else { @moments[index - 1].number },
+    moment: @moments[index].number,
+    after: @moments[index + 1].number,
+  }
+}
+
+// Returns the moments that may not be given up: the latest, and those that are held.
+pub fn Timeline.protected(self) -> Set<Int> {
+  claim result.has(@latest())
+  claim every _, hold in @holds { result.has(hold.moment) }
+
+  var numbers = Set<Int>()
+  numbers.add(@latest())
+  for _, hold in @holds { numbers.add(hold.moment) }
+  numbers
+}
+
+pub fn Timeline.add(edit self, retained: Retained) {
+  require retained.number > @latest()
+
+  @moments.push(retained)
+}
+
+pub fn Timeline.remove(edit self, index: Int) -> Retained {
+  proved require 0 <= index < @moments.size - 1
+  proved require every _, hold in @holds { hold.moment != @moments[index].number }
+
+  @moments.remove(index)
+}
+
+pub fn Timeline.set_own_bytes(edit self, index: Int, bytes: Int) {
+  @moments[index].own_bytes = bytes
+}
+
+pub fn Timeline.hold(edit self, name: Str, hold: Hold) fails Unreadable {
+  require not @holds.has(name)
+
+  _ = @find(hold.moment)
+  @holds[name] = hold
+}
+
+pub fn Timeline.release(edit self, name: Str) { _ = @holds.swap_remove(name) }
