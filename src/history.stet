@@ -1,0 +1,141 @@
+// The index of a store: which record each key has at each retained moment, and what giving up a
+// moment would free. It holds no values and does no I/O.
+import ./place { Place }
+import ./timeline { Hold, Number, Retained, Timeline }
+import ./versions { Entry, Neighbors, Versions }
+
+pub type History {
+  pub readonly timeline: Timeline = Timeline.new(),
+  keys: Map<Text, Versions> = Map(),
+
+  // For each retained moment, the keys that differ from the retained moment before it. It only says
+  // where to look for versions to free, so no read depends on it.
+  changed: Map<Int, Set<Text>> = Map(),
+}
+
+// A moment that was given up, and the records that nothing needs any more.
+pub data Discarded { number: Int, records: List<Place> }
+
+pub fn Discarded.bytes(self) -> Int { @records.sum(record => record.bytes) }
+
+pub fn History.new() -> History { History {} }
+
+fn value_in(keys: Map<Text, Versions>, key: Str, moment: Int) -> Place? {
+  (try keys.get(key)).value_at(moment)
+}
+
+// Returns where a key's value at this moment is, or none if it had no value then.
+pub fn History.read(self, key: Str, moment: Int) -> Place? fails timeline.Unreadable {
+  // A discarded moment is refused, and never answered from another moment's data.
+  claim succeeds == @timeline.has(moment)
+  claim if succeeds { result == value_in(@keys, key, moment) }
+
+  _ = @timeline.find(moment)
+  value_in(@keys, key, moment)
+}
+
+// Returns each key that had a value at this moment, in order, with where that value is.
+pub fn History.read_all(self, moment: Int) -> List<(Str, Place)> fails timeline.Unreadable {
+  claim succeeds == @timeline.has(moment)
+
+  _ = @timeline.find(moment)
+  var found = List<(Str, Place)>()
+  for key, versions in @keys {
+    if versions.value_at(moment) is some(place) { found.push((key, place)) }
+  }
+
+  found.sort_by(pair => pair.0)
+  found
+}
+
+// Adds the new latest moment. `record` is its own, and `entries` are what it changes. A deletion
+// has to be of a key that has a value.
+pub fn History.add(
+  edit self,
+  number: Number,
+  time: Moment,
+  record: Place,
+  entries: Map<Text, Entry>,
+) {
+  // No earlier moment reads differently.
+  claim every key: Text, moment: Int {
+    if moment < number {
+      value_in(@keys, key, moment) == value_in(old @keys, key, moment)
+    }
+  }
+
+  // The new moment reads what was written, and is otherwise like the one before it.
+  claim every key: Text {
+    value_in(@keys, key, number) == match entries.get(key) {
+      some(entry) => if entry.is_deletion { none } else { some(entry.place) }
+      none => value_in(old @keys, key, number)
+    }
+  }
+
+  for key, entry in entries { @keys.get_or_insert(key, Versions.new()).add(number, entry) }
+  @changed[number] = Set.of(entries.keys())
+  @timeline.add(Retained { number, time, record, own_bytes: record.bytes })
+  @weigh(@timeline.moments.size - 2)
+}
+
+pub fn History.hold(edit self, name: Str, hold: Hold) { @timeline.hold(name, hold) }
+pub fn History.release(edit self, name: Str) { @timeline.release(name) }
+
+// Works out again what only the moment at this index needs, if it's one that has a successor.
+fn History.weigh(edit self, index: Int) {
+  if index < 0 or index >= @timeline.moments.size - 1 { return }
+
+  around = @timeline.neighbors(index)
+  var bytes: Int = @timeline.moments[index].record.bytes
+
+  // A key counts only if it changed both at this moment and at the next, so either set will do.
+  own = @changed[around.moment]
+  next = @changed[around.after]
+  for key in if own.size < next.size { own } else { next } { bytes += @keys[key].own_bytes(around) }
+  @timeline.set_own_bytes(index, bytes)
+}
+
+// Gives up the moment at this index of the timeline.
+fn History.discard(edit self, index: Int) -> Discarded {
+  proved require 0 <= index < @timeline.moments.size - 1
+  proved require every _, hold in @timeline.holds { hold.moment != @timeline.moments[index].number }
+
+  claim every retained in @timeline.moments {
+    every key: Text {
+      value_in(@keys, key, retained.number) == value_in(old @keys, key, retained.number)
+    }
+  }
+
+  around = @timeline.neighbors(index)
+  var records: List<Place> = [@timeline.remove(index).record]
+
+  // The next moment inherits this one's changes. Merging the smaller set into the larger keeps that
+  // cheap for the oldest moment, which has every key.
+  var larger = @changed.swap_remove(around.moment) else panic("a moment has no set of changes")
+  var smaller = replace(edit @changed[around.after], Set())
+  if smaller.size > larger.size { swap(edit smaller, edit larger) }
+  for key in smaller {
+    released = discard_versions(edit @keys, key, around)
+    records.extend(released)
+
+    // Two versions go only for a key that came and went between the neighbors.
+    if released.size == 2 { _ = larger.swap_remove(key) } else { larger.add(key) }
+  }
+
+  @changed[around.after] = larger
+  @weigh(index - 1)
+  @weigh(index)
+  Discarded { number: around.moment, records }
+}
+
+fn discard_versions(edit keys: Map<Text, Versions>, key: Str, around: Neighbors) -> List<Place> {
+  claim every other: Text, moment: Int {
+    if moment <= around.before or moment >= around.after {
+      value_in(keys, other, moment) == value_in(old keys, other, moment)
+    }
+  }
+
+  released = keys[key].discard(around)
+  if keys[key].list.is_empty() { _ = keys.swap_remove(key) }
+  released
+}
