@@ -1,6 +1,7 @@
 // The index of a store: which record each key has at each retained moment, and what giving up a
 // moment would free. It holds no values and does no I/O.
 import ./place { Place }
+import ./policy { Span }
 import ./timeline { Hold, Number, Retained, Timeline }
 import ./versions { Entry, Neighbors, Versions }
 
@@ -17,6 +18,9 @@ pub type History {
 pub data Discarded { number: Int, records: List<Place> }
 
 pub fn Discarded.bytes(self) -> Int { @records.sum(record => record.bytes) }
+
+// Giving up every unprotected moment would free only `available` bytes of the `wanted`.
+pub data NoRoom { wanted: Int, available: Int }
 
 pub fn History.new() -> History { History {} }
 
@@ -81,6 +85,59 @@ pub fn History.add(
 pub fn History.hold(edit self, name: Str, hold: Hold) { @timeline.hold(name, hold) }
 pub fn History.release(edit self, name: Str) { @timeline.release(name) }
 
+// Gives up moments, the cheapest first, until that has freed `wanted` bytes.
+pub fn History.free(edit self, wanted: Int, span: Span) -> List<Discarded> fails NoRoom {
+  // Every moment that remains reads exactly as it did.
+  claim every retained in @timeline.moments {
+    (old self).timeline.has(retained.number) and every key: Text {
+      value_in(@keys, key, retained.number) == value_in(old @keys, key, retained.number)
+    }
+  }
+
+  // No pin or snapshot is dropped to make room, so the Timeline's claims keep their moments.
+  claim identical(@timeline.holds, old @timeline.holds)
+  claim @timeline.latest() == (old self).timeline.latest()
+
+  // A refusal costs no history, and nor does a write that fits already.
+  claim if fails or wanted <= 0 { identical(self, old self) }
+
+  if wanted <= 0 { return [] }
+  protected = @timeline.protected()
+  available = @freeable_bytes(protected, enough: wanted)
+  if available < wanted { fail NoRoom { wanted, available } }
+
+  var discards = List<Discarded>(), freed = 0
+  while freed < wanted {
+    invariant every retained in @timeline.moments { (old self).timeline.has(retained.number) }
+
+    index = policy.cheapest(@timeline.moments, protected, span)
+      else panic("less was freed than was counted")
+    discarded = @discard(index)
+    freed += discarded.bytes()
+    discards.push(discarded)
+  }
+
+  discards
+}
+
+// Returns how many bytes giving up every unprotected moment would free. It stops counting once it
+// has reached `enough`, which is usually long before it has seen every key.
+fn History.freeable_bytes(self, protected: Set<Int>, enough: Int) -> Int {
+  var bytes = 0
+  for retained in @timeline.moments {
+    if bytes >= enough { return bytes }
+    if not protected.has(retained.number) { bytes += retained.record.bytes }
+  }
+
+  kept = protected.keys().sorted()
+  for _, versions in @keys {
+    if bytes >= enough { return bytes }
+    bytes += versions.bytes_unneeded_by(kept)
+  }
+
+  bytes
+}
+
 // Works out again what only the moment at this index needs, if it's one that has a successor.
 fn History.weigh(edit self, index: Int) {
   if index < 0 or index >= @timeline.moments.size - 1 { return }
@@ -101,7 +158,7 @@ fn History.discard(edit self, index: Int) -> Discarded {
   proved require every _, hold in @timeline.holds { hold.moment != @timeline.moments[index].number }
 
   claim every retained in @timeline.moments {
-    every key: Text {
+    (old self).timeline.has(retained.number) and every key: Text {
       value_in(@keys, key, retained.number) == value_in(old @keys, key, retained.number)
     }
   }

@@ -1,4 +1,6 @@
 import ./place { Place }
+import ./policy { Span }
+import ./timeline { Hold }
 import ./versions { Entry }
 
 table Key | text: Str {
@@ -14,7 +16,7 @@ const moment_bytes = 3
 const deletion_bytes = 2
 
 // The plain version of a history. It keeps a whole copy of the data for each retained moment.
-data Copy { number: Int, values: Map<Text, Place> }
+data Copy { number: Int, time: Moment, values: Map<Text, Place> }
 data Model { copies: List<Copy> = [], records_made: u32 = 0 }
 
 // What it takes to store just these moments: a record for each, and for each difference from the
@@ -64,7 +66,7 @@ fn write(edit history: History, edit model: Model, changes: [Change], time: Mome
 
   number = history.timeline.latest() + 1
   history.add(number, time, model.new_place(moment_bytes), entries)
-  model.copies.push(Copy { number, values })
+  model.copies.push(Copy { number, time, values })
 }
 
 fn expect_alike(history: History, model: Model) {
@@ -112,4 +114,81 @@ test "a key that no retained moment has is forgotten" {
   write(edit history, edit model, [:delete(:a)], Moment.epoch())
   expect history.discard(0).bytes() == moment_bytes + 10 + deletion_bytes
   expect history.keys.is_empty() and history.changed[2].is_empty()
+}
+
+// The moment to give up next, worked out from whole copies.
+fn Model.cheapest(self, held: [Int], span: Span) -> Int {
+  var losses = List<(Int, F64)>(), gap_start = span.began
+  for index, each_copy in @copies[..@copies.size - 1] {
+    gap = F64((@copies[index + 1].time - gap_start).micros())
+    age = F64((span.now - each_copy.time).micros())
+    loss = gap / (age * F64(@bytes_only_for(each_copy.number)))
+    if not held.has(each_copy.number) { losses.push((each_copy.number, loss)) }
+    gap_start = each_copy.time
+  }
+
+  (losses.min_by(pair => pair.1) else panic("every moment is held")).0
+}
+
+type Wanted = Int where 0 <= it <= 150
+type Step = write(List<Change>, seconds_later: u8) | hold(Key) | release(Key) | free(Wanted)
+
+test "making room gives up the cheapest moments, or none if it can't succeed" (steps: List<Step>) {
+  var history = History.new(), model = Model {}, holds = Map<Text, Int>(), now = Moment.epoch()
+  write(edit history, edit model, [:put(:a, 20), :put(:b, 20)], now)
+  for step in steps {
+    latest = history.timeline.latest()
+    match step {
+      :write(changes, seconds_later) => {
+        now += 1us + 1s * Int(seconds_later)
+        write(edit history, edit model, changes, now)
+      }
+      :hold(name) => if not holds.has(name.text) {
+        holds[name.text] = latest
+        history.hold(name.text, Hold { moment: latest, kind: :snapshot })
+      }
+      :release(name) => {
+        _ = holds.swap_remove(name.text)
+        history.release(name.text)
+      }
+      :free(wanted) => {
+        span = Span { began: Moment.epoch(), now }
+        expect_to_free(edit history, edit model, wanted, holds.values() + [latest], span)
+      }
+    }
+  }
+
+  expect_alike(history, model)
+}
+
+fn expect_to_free(edit history: History, edit model: Model, wanted: Int, held: [Int], span: Span) {
+  available = bytes_to_store(model.copies)
+    - bytes_to_store(model.copies.filter(each_copy => held.has(each_copy.number)))
+  if available < wanted {
+    expect history.free(wanted, span) fails NoRoom { wanted, available }
+    return
+  }
+
+  var expected = List<(Int, Int)>()
+  while expected.sum(pair => pair.1) < wanted {
+    number = model.cheapest(held, span)
+    expected.push((number, model.bytes_only_for(number)))
+    model.copies.retain(each_copy => each_copy.number != number)
+  }
+
+  expect history.free(wanted, span).map(gone => (gone.number, gone.bytes())) == expected
+}
+
+test "a long, steady history is left dense near the present, and still reaches far back" {
+  var history = History.new(), model = Model {}
+  for hour in 0..5000 {
+    now = Moment.epoch() + 1h * hour
+    if hour >= 40 { _ = history.free(1, Span { began: Moment.epoch(), now }) }
+    place = model.new_place(10)
+    history.add(hour + 1, now, place, Map.of_pairs([("a", Entry { place })]))
+  }
+
+  ages = history.timeline.moments.map(retained => 5000 - retained.number).reversed()
+  expect ages.size == 40 and ages[..5] == [0, 1, 2, 3, 4] and ages[39] > 2500
+  for index in 2..40 { expect ages[index] - ages[index - 1] <= ages[index] / 2 }
 }

@@ -83,3 +83,20 @@ pub fn Versions.discard(edit self, around: Neighbors) -> List<Place> {
   @list.remove_range(start, end)
   released
 }
+
+// Returns how many bytes would be released if just these moments remained. `kept` is sorted.
+pub fn Versions.bytes_unneeded_by(self, kept: [Int]) -> Int {
+  var bytes = 0, has_value = false
+  for index, version in @list {
+    is_last = index == @list.size - 1
+    first_reader = kept.get(kept.partition_point(moment => moment < version.since))
+    is_seen = first_reader is some(moment) and (is_last or moment < @list[index + 1].since)
+    if is_seen and (has_value or not version.entry.is_deletion) {
+      has_value = not version.entry.is_deletion
+    } else {
+      bytes += version.entry.place.bytes
+    }
+  }
+
+  bytes
+}
