@@ -1,0 +1,246 @@
+// A set of records in one file that never outgrows its budget. Each `add` or `remove` is a commit,
+// which survives a kill or a power cut whole or not at all.
+//
+// A bitmap marks the first cell of each record, and the header says which of the two bitmaps is in
+// force. A commit writes only to free cells and the other bitmap, syncs them, and then switches the
+// header. So until that switch, nothing that the last commit needs has been touched.
+import io
+import ./cells { Cells, end_of_chain }
+import ./header { Header }
+import ./layout { Budget, Copy, Layout, header_bytes, header_offset }
+import ./place { Place }
+import ./record { Record }
+
+// The bitmaps are written in pages of this many bytes.
+const page_bytes = 4096
+
+// The file doesn't hold what was written to it. `part` says what's wrong.
+pub data Damaged { part: Text }
+
+// After a failed `add` or `remove`, the file has to be opened again before it's used.
+pub type RecordFile {
+  file: io.File,
+  pub readonly layout: Layout,
+  header: Header,
+  cells: Cells,
+  bitmap: List<u8>,
+
+  // The pages in which the bitmap that isn't in force may differ from `bitmap`.
+  stale_pages: Set<Int>,
+}
+  claim @cells.limit == @layout.cell_count and @bitmap.size == @layout.bitmap_bytes
+
+// Fails with `exists` if there's a file already.
+pub fn create(path: Path, budget: Budget) {
+  claim before io.save_new(_, contents, _) { contents.size <= budget }
+
+  header = Header { budget }.encode()
+  io.save_new(path, concat([
+    header,
+    header,
+    List.filled(2 * Layout.new(budget).bitmap_bytes, u8(0)),
+  ]))
+}
+
+// Opens the file as its last commit left it, and passes `visit` each record's place and label. The
+// caller has to keep other programs out until it drops the result.
+pub fn open<E>(path: Path, visit: fn(Place, [u8]) fails E) -> RecordFile {
+  file = io.open_to_write(path, create: false)
+  (newest, header) = read_newest_header(file)
+  layout = Layout.new(header.budget)
+  bitmap = read_part(file, layout.bitmap_offset(Int(header.commits % 2)), layout.bitmap_bytes)
+  starts = marked_cells(bitmap)
+  cells = Cells.of(read_links(file, layout, header.cells), starts, layout.cell_count)
+    else fail Damaged { part: "a record's cells don't link up" }
+  stale_pages = Set.of(List.filled_by(bitmap.size.ceil_div(page_bytes), page => Int(page)))
+  opened = RecordFile { file, layout, header, cells, bitmap, stale_pages }
+
+  var digest: u32 = 0
+  for start in starts {
+    (place, label) = opened.read_label(start)
+    digest = digest +% place.checksum
+    visit(place, label)
+  }
+
+  if digest != header.digest { fail Damaged { part: "a record is missing" } }
+  opened.recover(newest)
+  opened
+}
+
+// Returns the later of the two copies that are whole, and which one it is.
+fn read_newest_header(file: io.File) -> (Copy, Header) {
+  first = header.decode(read_part(file, header_offset(0), header_bytes))
+  second = header.decode(read_part(file, header_offset(1), header_bytes))
+  match (first, second) {
+    (some(a), some(b)) => if a.commits >= b.commits { (0, a) } else { (1, b) }
+    (some(a), none) => (0, a)
+    (none, some(b)) => (1, b)
+    (none, none) => fail Damaged { part: "it has no header that this program can read" }
+  }
+}
+
+fn marked_cells(bitmap: [u8]) -> List<u32> {
+  var marked = List<u32>()
+  for index, byte in bitmap {
+    if byte == 0 { continue }
+    for bit in 0..8 {
+      if (byte >> bit) & 1 == 1 { marked.push(u32(8 * index + bit)) }
+    }
+  }
+
+  marked
+}
+
+fn read_links(file: io.File, layout: Layout, count: Int) -> List<u32> {
+  cells_at_once = (1 << 20) / layout.cell_bytes
+  var links = List<u32>()
+  while links.size < count {
+    size = min(cells_at_once, count - links.size) * layout.cell_bytes
+    for cell in read_part(file, layout.cell_offset(links.size), size).chunks(layout.cell_bytes) {
+      links.push(cell.le32(layout.payload_bytes()) else panic("a cell ends with its link"))
+    }
+  }
+
+  links
+}
+
+fn read_part(file: io.File, at: Int, size: Int) -> List<u8> {
+  file.read_exact(at, size) else fail Damaged { part: "it has been cut short" }
+}
+
+// Makes what was just read durable, before anything is built on it or shown. The last run may have
+// been killed before its sync, or its sync may have failed, which leaves bytes that read back but
+// aren't on the disk. Only writing them again saves those.
+fn RecordFile.recover(self, newest: Copy) {
+  size = @layout.cell_offset(@cells.links.size)
+  if @file.size() > size { @file.resize(size) }
+
+  // One copy of the header has to be on the disk while the other is written.
+  @file.sync()
+  @write_header(1 - newest)
+  @file.sync()
+}
+
+// Returns how many bytes of the budget this record would take.
+pub fn RecordFile.cost(self, record: Record) -> Int {
+  @layout.cells_for(record.encoded_size()) * @layout.cell_bytes
+}
+
+pub fn RecordFile.free_bytes(self) -> Int { @cells.free_count() * @layout.cell_bytes }
+
+// Returns the payloads of these cells, joined.
+fn RecordFile.read_cells(self, chain: [u32]) -> List<u8> {
+  var bytes = List<u8>()
+  for run in cells.runs(chain) {
+    whole = read_part(@file, @layout.cell_offset(run.first), Int(run.count) * @layout.cell_bytes)
+    for cell in whole.chunks(@layout.cell_bytes) { bytes.extend(cell[..@layout.payload_bytes()]) }
+  }
+
+  bytes
+}
+
+fn RecordFile.read_label(self, start: u32) -> (Place, List<u8>) {
+  chain = @cells.chain(start)
+  var bytes = @read_cells(chain[..1])
+  if record.read_prefix(bytes) is some(prefix) and @layout.cells_for(prefix.end) == chain.size {
+    bytes.extend(@read_cells(chain[1..@layout.cells_for(prefix.body_start)]))
+    place = Place {
+      first_cell: start,
+      checksum: prefix.checksum,
+      bytes: chain.size * @layout.cell_bytes,
+    }
+
+    if prefix.label(bytes) is some(label) { return (place, label) }
+  }
+
+  fail Damaged { part: "the record in cell {start} fails its checksum" }
+}
+
+// Returns a record's body, or none if it's damaged.
+pub fn RecordFile.read_body(self, place: Place) -> List<u8>? {
+  bytes = @read_cells(@cells.chain(place.first_cell))
+  prefix = try record.read_prefix(bytes)
+  if prefix.checksum == place.checksum { prefix.body(bytes) } else { none }
+}
+
+// Adds records that fit in `free_bytes`, and returns their places in the same order.
+pub fn RecordFile.add(edit self, records: [Record]) -> List<Place> {
+  var places = List<Place>()
+  for each_record in records { places.push(@write_record(each_record)) }
+  @commit(places, are_added: true)
+  places
+}
+
+pub fn RecordFile.remove(edit self, places: [Place]) {
+  @commit(places, are_added: false)
+
+  // Only now may the cells be written over, since no crash can bring these records back.
+  for place in places { @cells.release(place.first_cell) }
+}
+
+fn RecordFile.write_record(edit self, record: Record) -> Place {
+  (checksum, bytes) = record.encode()
+  chain = @cells.allocate(@layout.cells_for(bytes.size))
+  payloads = bytes.chunks(@layout.payload_bytes()).list()
+  var run = List<u8>(), run_start = chain[0]
+  for index, cell in chain {
+    invariant if index < chain.size {
+      @layout.cell_offset(run_start) + run.size == @layout.cell_offset(chain[index])
+    }
+
+    next = chain.get(index + 1) else end_of_chain
+    run.extend(payloads[index])
+    run.grow_by(@layout.payload_bytes() - payloads[index].size, 0)
+    run.put_le32(next)
+    if next != cell + 1 {
+      @write(@layout.cell_offset(run_start), run)
+      run.clear()
+      run_start = next
+    }
+  }
+
+  Place { first_cell: chain[0], checksum, bytes: chain.size * @layout.cell_bytes }
+}
+
+fn RecordFile.commit(edit self, places: [Place], are_added: Bool) {
+  var changed_pages = Set<Int>()
+  for place in places {
+    index = Int(place.first_cell / 8)
+    bit: u8 = 1 << (place.first_cell % 8)
+    if ((@bitmap[index] & bit) != 0) == are_added { panic("a record was added or removed twice") }
+    @bitmap[index] ^= bit
+    @header.digest = if are_added {
+      @header.digest +% place.checksum
+    } else {
+      @header.digest -% place.checksum
+    }
+
+    changed_pages.add(index / page_bytes)
+  }
+
+  @header.commits += 1
+  @header.cells = u32(@cells.links.size)
+  pages = @stale_pages.union(changed_pages)
+  for page in pages { @write_bitmap_page(page * page_bytes) }
+  @stale_pages = changed_pages
+  @file.sync()
+
+  @write_header(0)
+  @file.sync()
+
+  // The next sync saves this copy, before the first is written again.
+  @write_header(1)
+}
+
+fn RecordFile.write_bitmap_page(self, start: Int) {
+  page = @bitmap[start..].first_items(page_bytes)
+  @write(@layout.bitmap_offset(Int(@header.commits % 2)) + start, page)
+}
+
+fn RecordFile.write_header(self, which: Copy) { @write(header_offset(which), @header.encode()) }
+
+fn RecordFile.write(self, at: Int, bytes: [u8]) {
+  proved require at + bytes.size <= @layout.budget
+
+  @file.write_at(at, bytes)
+}

@@ -1,0 +1,98 @@
+import io
+import system { FakeDisk }
+import ./place { Place }
+import ./record { Record }
+
+with Fs, Disk, FileInfo, FileControl = FakeDisk.new()
+
+// A label of up to 80 bytes and a body of up to 240, so that either may span cells.
+fn sample(id: u8, size: u8) -> Record {
+  Record { label: List.filled(1 + Int(size) % 80, id), body: List.filled(Int(size) % 241, id) }
+}
+
+// Opens the file, and returns it with the records that it has.
+fn reopen() -> (RecordFile, Map<Place, Record>) {
+  var labels = Map<Place, List<u8>>(), records = Map<Place, Record>()
+  file = open("file", (place, label) => labels[place] = label)
+  for place, label in labels {
+    records[place] = Record { label, body: file.read_body(place) else panic("a damaged body") }
+  }
+
+  (file, records)
+}
+
+type Step = add(List<(u8, u8)>) | remove(u8) | reopen
+
+test "the file holds what was added and not removed, within its budget" (steps: List<Step>) {
+  create("file", 2000)
+  var file = reopen().0, expected = Map<Place, Record>()
+  for step in steps {
+    match step {
+      :add(samples) => {
+        records = samples.first_items(3).map(((id, size)) => sample(id, size))
+        if records.sum(one => file.cost(one)) > file.free_bytes() { continue }
+        for index, place in file.add(records) {
+          expect place.bytes == file.cost(records[index])
+          expected[place] = records[index]
+        }
+      }
+      :remove(choice) => if not expected.is_empty() {
+        place = expected.keys()[Int(choice) % expected.size]
+        file.remove([place])
+        _ = expected.swap_remove(place)
+      }
+      :reopen => file = reopen().0
+    }
+
+    expect Fs.files["file"].size <= 2000
+    expect file.free_bytes() == file.layout.capacity() - expected.keys().sum(place => place.bytes)
+  }
+
+  expect reopen().1 == expected
+}
+
+test "records in different pages of the bitmap survive commits that touch only one page" {
+  create("file", 3 << 20)
+  var file = reopen().0
+  large = Record { label: [1], body: List.filled(2_000_000, u8(7)) }
+  first = file.add([sample(1, 1), large])[0]
+  last = file.add([sample(2, 2)])[0]
+  expect last.first_cell >= 8 * page_bytes
+  file.remove([first])
+  expect reopen().1.values() == [large, sample(2, 2)]
+  file.remove([last])
+  expect reopen().1.values() == [large]
+}
+
+test "a damaged byte is harmless or noticed, and never changes a record" {
+  create("file", 1024)
+  var file = reopen().0
+  places = file.add([sample(1, 3), sample(2, 70), sample(3, 5)])
+  file.remove([places[0]])
+  good = copy Fs.files["file"]
+  (_, expected) = reopen()
+
+  for at in 0..good.size {
+    var damaged = copy good, labels = Map<Place, List<u8>>()
+    damaged[at] ^= u8(1) << (at % 8)
+    Fs.files["file"] = damaged
+    opened = open("file", (place, label) => labels[place] = label) catch Damaged(_) {
+      expect at >= 128 and Fs.files["file"] == damaged
+      continue
+    }
+
+    expect labels.keys() == expected.keys()
+    for place, one in expected {
+      expect labels[place] == one.label and (opened.read_body(place) else one.body) == one.body
+    }
+  }
+}
+
+test "a file that was cut short is refused" {
+  create("file", 1024)
+  var file = reopen().0
+  _ = file.add([sample(1, 70)])
+  size = each(0, 100, 130, 200)
+  Fs.files["file"].truncate(size)
+  expect reopen() fails Damaged { part: "it has been cut short" }
+}
