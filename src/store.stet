@@ -1,0 +1,135 @@
+// The storage engine: a history whose records are in a file.
+import io
+import ./history { Discarded, History }
+import ./label { Label, Loader }
+import ./layout { Budget }
+import ./place { Place }
+import ./policy { Span }
+import ./record { Record }
+import ./record_file { RecordFile }
+import ./timeline { Number }
+import ./versions { Entry }
+
+// After an `io.Error` from a change, the store has to be opened again before it's used.
+pub type Store {
+  _lock: io.Lock,
+  file: RecordFile,
+  pub readonly history: History,
+  began: Moment?,  // the time of the first write
+}
+
+// Each key's new value, or none to delete it.
+pub type Changes = Map<Text, Text?>
+
+// What a change did. `moment` is none if a write would have changed nothing.
+pub data Outcome { moment: Int?, discarded: List<Discarded> = [] }
+
+// A change needs more bytes than would be free with every unprotected moment given up.
+pub data Full { needed: Int, possible: Int }
+
+// The value's bytes in the file fail their checksum. Other values can still be read.
+pub data DamagedValue { key: Text }
+
+fn file_in(folder: Path) -> Path { "{folder}/history" }
+
+pub fn create(folder: Path, budget: Budget) {
+  io.make_folders(folder)
+  _lock = io.lock("{folder}/")
+  record_file.create(file_in(folder), budget)
+}
+
+// Waits until no other program has the store open.
+pub fn open(folder: Path) -> Store {
+  lock = io.lock("{folder}/")
+  var loader = Loader.new()
+  file = record_file.open(file_in(folder), (place, encoded) => loader.add(place, encoded))
+  began = loader.began
+  Store { _lock: lock, file, history: loader.into_history(), began }
+}
+
+pub fn Store.latest(self) -> Int { @history.timeline.latest() }
+
+pub fn Store.get(self, key: Str, moment: Int) -> Text? {
+  @read_value(key, try @history.read(key, moment))
+}
+
+// Passes `visit` each key and value of a moment, in the order of the keys.
+pub fn Store.scan(self, moment: Int, visit: fn(Str, Str)) {
+  for (key, place) in @history.read_all(moment) { visit(key, @read_value(key, place)) }
+}
+
+fn Store.read_value(self, key: Str, place: Place) -> Text {
+  @file.read_body(place)?.into_text() else fail DamagedValue { key }
+}
+
+// Makes the changes as one new moment, after giving up older ones if that's needed.
+pub fn Store.write(edit self, changes: Changes, now: Moment) -> Outcome {
+  number: Number = @latest() + 1
+  span = @span_until(now)
+  var keys = List<(Str, Bool)>(), records = List<Record>()
+  for key, value in changes {
+    if @is_current(key, value) { continue }
+    keys.push((key, value is none))
+    records.push(match value {
+      some(text) => Label.value(number, key).record(text)
+      none => label.deletion_of(key, number).record()
+    })
+  }
+
+  if records.is_empty() { return Outcome { moment: none } }
+  records.push(Label.moment(number, span.now, span.began).record())
+  discarded =
+    @make_room(records, span, may_use_reserve: keys.all(((_, is_deletion)) => is_deletion))
+
+  places = @file.add(records)
+  var entries = Map<Text, Entry>()
+  for index, (key, is_deletion) in keys {
+    entries[key] = Entry { place: places[index], is_deletion }
+  }
+
+  @history.add(number, span.now, places[keys.size], entries)
+  @began = span.began
+  Outcome { moment: number, discarded }
+}
+
+// Returns whether the latest moment has this value already. A damaged value equals nothing, so
+// writing it again repairs it.
+fn Store.is_current(self, key: Str, value: Text?) -> Bool {
+  if @latest() == 0 { return value is none }
+
+  current = @get(key, @latest()) catch DamagedValue(_) { return false }
+  current == value
+}
+
+// Each moment is later than the one before, even if the clock has stopped or gone back.
+fn Store.span_until(self, clock: Moment) -> Span {
+  now = if @history.timeline.moments.last() is some(latest) {
+    max(clock, latest.time + 1us)
+  } else {
+    clock
+  }
+
+  Span { began: @began else now, now }
+}
+
+// Bytes that only deletions may use: a cell for one deletion, and a cell for its moment. Without
+// them, a store that's full of current data could never be made smaller.
+fn Store.reserve(self) -> Int { 2 * @file.layout.cell_bytes }
+
+// Frees enough for these records. That's a commit of its own, since there may be nowhere to write
+// them until the discarded moments are gone for good.
+fn Store.make_room(
+  edit self,
+  records: [Record],
+  span: Span,
+  may_use_reserve: Bool,
+) -> List<Discarded> {
+  needed = records.sum(record => @file.cost(record))
+  free = @file.free_bytes() - if may_use_reserve { 0 } else { @reserve() }
+  discarded = @history.free(needed - free, span) catch no_room {
+    fail Full { needed, possible: max(free + no_room.available, 0) }
+  }
+
+  if not discarded.is_empty() { @file.remove(discarded.flat_map(moment => moment.records)) }
+  discarded
+}
