@@ -7,7 +7,7 @@ import ./place { Place }
 import ./policy { Span }
 import ./record { Record }
 import ./record_file { RecordFile }
-import ./timeline { Number }
+import ./timeline { Hold, Number }
 import ./versions { Entry }
 
 // After an `io.Error` from a change, the store has to be opened again before it's used.
@@ -29,6 +29,9 @@ pub data Full { needed: Int, possible: Int }
 
 // The value's bytes in the file fail their checksum. Other values can still be read.
 pub data DamagedValue { key: Text }
+
+// Pins and snapshots share one set of names.
+pub type NameProblem = taken(Text) | no_such_pin(Text) | no_such_snapshot(Text)
 
 fn file_in(folder: Path) -> Path { "{folder}/history" }
 
@@ -99,6 +102,46 @@ fn Store.is_current(self, key: Str, value: Text?) -> Bool {
 
   current = @get(key, @latest()) catch DamagedValue(_) { return false }
   current == value
+}
+
+// Protects a moment until it's unpinned, and returns what was given up to make room for the pin.
+pub fn Store.pin(edit self, name: Str, moment: Int, now: Moment) -> List<Discarded> {
+  if @history.timeline.holds.get(name) is some(Hold { moment: pinned, kind: :pin(_) }) {
+    if pinned == moment { return [] }
+  }
+
+  // A snapshot keeps the moment from being given up to make room for its own pin.
+  @open_snapshot(name, moment)
+  record = Label.pin(name, moment).record()
+  discarded = @make_room([record], @span_until(now), may_use_reserve: false) catch e {
+    @history.release(name)
+    fail e
+  }
+
+  @history.release(name)
+  @history.hold(name, Hold { moment, kind: :pin(@file.add([record])[0]) })
+  discarded
+}
+
+pub fn Store.unpin(edit self, name: Str) {
+  some(:pin(record)) =
+    @history.timeline.holds.get(name)?.kind else fail NameProblem.no_such_pin(name)
+  @file.remove([record])
+  @history.release(name)
+}
+
+// Protects a moment until the snapshot or the store is closed. It takes no space of its own.
+pub fn Store.open_snapshot(edit self, name: Str, moment: Int) {
+  if @history.timeline.holds.has(name) { fail NameProblem.taken(name) }
+  @history.hold(name, Hold { moment, kind: :snapshot })
+}
+
+pub fn Store.close_snapshot(edit self, name: Str) {
+  if @history.timeline.holds.get(name)?.kind is not some(:snapshot) {
+    fail NameProblem.no_such_snapshot(name)
+  }
+
+  @history.release(name)
 }
 
 // Each moment is later than the one before, even if the clock has stopped or gone back.

@@ -34,13 +34,39 @@ table Key | text: Str {
   long    | "a key that is so long that its label doesn't fit in the first cell of its record"
 }
 
-type Step = write(List<(Key, u8?)>, seconds: u16) | reopen
+type Step =
+  | write(List<(Key, u8?)>, seconds: u16)
+  | hold(name: Key, choice: u8, is_pin: Bool)
+  | release(name: Key)
+  | reopen
 
 // Whole copies of every moment that was ever written, and which of them should remain.
-data Model { copies: List<Map<Text, Text>> = [], retained: List<Int> = [] }
+data Model {
+  copies: List<Map<Text, Text>> = [],
+  retained: List<Int> = [],
+  pins: Map<Text, Int> = Map(),
+  snapshots: Map<Text, Int> = Map(),
+}
 
-fn Model.take_in(edit self, outcome: Outcome) {
-  for gone in outcome.discarded { @retained.retain(number => number != gone.number) }
+fn Model.forget(edit self, discarded: [Discarded]) {
+  for gone in discarded {
+    expect not (@pins.values() + @snapshots.values()).has(gone.number)
+    @retained.retain(number => number != gone.number)
+  }
+}
+
+fn hold_both(edit store: Store, edit model: Model, name: Str, choice: Int, is_pin: Bool) {
+  if model.retained.is_empty() or model.pins.has(name) or model.snapshots.has(name) { return }
+
+  moment = model.retained[choice % model.retained.size]
+  if is_pin {
+    discarded = store.pin(name, moment, Moment.epoch()) catch Full(_) { return }
+    model.pins[name] = moment
+    model.forget(discarded)
+  } else {
+    store.open_snapshot(name, moment)
+    model.snapshots[name] = moment
+  }
 }
 
 fn write_both(edit store: Store, edit model: Model, sizes: [(Key, u8?)], seconds: Int) {
@@ -58,7 +84,7 @@ fn write_both(edit store: Store, edit model: Model, sizes: [(Key, u8?)], seconds
     return
   }
 
-  model.take_in(outcome)
+  model.forget(outcome.discarded)
   if values == before {
     expect outcome == Outcome { moment: none }
   } else {
@@ -73,7 +99,13 @@ test "every retained moment reads as it was written, within the budget" (steps: 
   for step in steps {
     match step {
       :write(sizes, seconds) => write_both(edit store, edit model, sizes, seconds)
+      :hold(name, choice, is_pin) => hold_both(edit store, edit model, name.text, choice, is_pin)
+      :release(name) => {
+        if model.pins.swap_remove(name.text) is not none { store.unpin(name.text) }
+        if model.snapshots.swap_remove(name.text) is not none { store.close_snapshot(name.text) }
+      }
       :reopen => {
+        model.snapshots.clear()
         moments = copy store.history.timeline.moments
         free = store.file.free_bytes()
         store = reopened(store)
@@ -83,6 +115,7 @@ test "every retained moment reads as it was written, within the budget" (steps: 
 
     expect Fs.files.values().sum(file => file.size) <= 1500
     expect store.numbers() == model.retained
+    expect store.history.timeline.holds.size == model.pins.size + model.snapshots.size
     for index, values in model.copies {
       if model.retained.has(index + 1) {
         expect store.values_at(index + 1) == values
@@ -140,4 +173,37 @@ test "a damaged value is refused, spoils no other, and can be written again" {
   expect store.get("a", 2) fails DamagedValue { key: "a" }
   expect store.get("b", 2) == "fine"
   expect store.put("a", "precious").moment == 3 and store.get("a", 3) == "precious"
+}
+
+test "a write that would cost a held moment is refused until the hold ends" {
+  var store = new_store(1024)
+  is_pin = each(true, false)
+  _ = store.put("a", "1".repeat(150))
+  if is_pin { _ = store.pin("keep", 1, Moment.epoch()) } else { store.open_snapshot("keep", 1) }
+  _ = store.put("a", "2".repeat(150))
+  expect store.put("a", "3".repeat(150)) fails Full { .. }
+
+  if is_pin { store.unpin("keep") } else { store.close_snapshot("keep") }
+  expect store.put("a", "3".repeat(150)).discarded.map(gone => gone.number) == [1]
+}
+
+test "a moment is never given up to make room for its own pin" {
+  var store = new_store(1024)
+  _ = store.put("a", "1".repeat(450))  // With the next write, this leaves only the reserve.
+  _ = store.put("a", "2")
+  expect store.pin("first", 1, Moment.epoch()) fails Full { needed: 64, possible: 0 }
+  expect store.numbers() == [1, 2] and store.history.timeline.holds.is_empty()
+}
+
+test "a name means one thing, though a pin may be repeated" {
+  var store = new_store(1024)
+  for value in ["1", "2"] { _ = store.put("a", value) }
+  for _ in 0..2 { _ = store.pin("kept", 1, Moment.epoch()) }
+  store.open_snapshot("view", 1)
+  expect store.pin("kept", 2, Moment.epoch()) fails NameProblem.taken("kept")
+  expect store.pin("view", 1, Moment.epoch()) fails NameProblem.taken("view")
+  expect store.open_snapshot("kept", 1) fails NameProblem.taken("kept")
+  expect store.unpin("view") fails :no_such_pin("view")
+  expect store.close_snapshot("kept") fails :no_such_snapshot("kept")
+  expect reopened(store).history.timeline.holds.keys() == ["kept"]
 }
