@@ -1,0 +1,51 @@
+// The lines of a session's script. Words are quoted as in a shell, and # starts a comment.
+import shlex
+
+// The moment that a command is about.
+pub type Target = latest | number(Int)
+
+pub type Command =
+  | put(key: Text, value: Text)
+  | delete(key: Text)
+  | get(key: Text, Target)
+  | scan(Target)
+
+// A line that can't be carried out as it's written. It ends the session.
+pub data Mistake { message: Text }
+
+table Verb | usage: Str {
+  put      | "put KEY VALUE"
+  delete   | "delete KEY"
+  get      | "get KEY [at MOMENT]"
+  scan     | "scan [at MOMENT]"
+}
+
+// Returns none for a line that has no command.
+pub fn parse(line: [u8]) -> Command? {
+  text = line.utf8() else fail Mistake { message: "the line isn't UTF-8" }
+  words = shlex.split(text, skip_comments: true)
+    else fail Mistake { message: "a quote is left open" }
+  first = try words.first()
+  verb = Verb.from_name(first)
+    else fail Mistake { message: "the commands are {Verb.all.map(known => known.name).join(", ")}" }
+
+  parse_operands(verb, words[1..]) else fail Mistake { message: "expected {verb.usage}" }
+}
+
+fn parse_operands(verb: Verb, operands: [Text]) -> Command? {
+  match (verb, operands) {
+    (:put, [key, value]) => :put(key, value)
+    (:delete, [key]) => :delete(key)
+    (:get, [key, ..]) => :get(key, try parse_target(operands[1..]))
+    (:scan, _) => :scan(try parse_target(operands))
+    else => none
+  }
+}
+
+fn parse_target(words: [Text]) -> Target? {
+  match words {
+    [] => :latest
+    ["at", word] => :number(try word.to_int())
+    else => none
+  }
+}

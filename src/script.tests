@@ -1,0 +1,17 @@
+import shlex
+
+expect parse("") is none and parse("  # a comment") is none
+expect parse(`put 'Ada L' "12 High St"  # moved`) == :put("Ada L", "12 High St")
+expect parse("get at") == :get("at", :latest)
+expect parse("get at at 3") == :get("at", :number(3))
+expect parse("scan at 3") == :scan(:number(3))
+expect parse("put a b c") fails Mistake { message: "expected put KEY VALUE" }
+expect parse("get a at") fails Mistake { message: "expected get KEY [at MOMENT]" }
+expect parse("scan at 99999999999999999999") fails Mistake { message: "expected scan [at MOMENT]" }
+expect parse("put a 'b") fails Mistake { message: "a quote is left open" }
+expect parse([0xff]) fails Mistake { message: "the line isn't UTF-8" }
+expect parse("fetch a") fails Mistake { .. }
+
+test "a key and a value read back from the way that they're printed" (key: Text, value: Text) {
+  expect parse("put {shlex.quote(key)} {shlex.quote(value)}") == :put(key, value)
+}
