@@ -54,6 +54,10 @@ fn run(folder: Path, script_file: Path?) -> u8 {
     }
   }
 
+  if session.is_in_batch() {
+    fail BadScript { message: "the script ends before its commit, so that batch wasn't written" }
+  }
+
   if session.has_refused { refused_code } else { 0 }
 }
 

@@ -9,6 +9,9 @@ pub type Command =
   | delete(key: Text)
   | get(key: Text, Target)
   | scan(Target)
+  | begin
+  | commit
+  | abort
 
 // A line that can't be carried out as it's written. It ends the session.
 pub data Mistake { message: Text }
@@ -18,6 +21,9 @@ table Verb | usage: Str {
   delete   | "delete KEY"
   get      | "get KEY [at MOMENT]"
   scan     | "scan [at MOMENT]"
+  begin    | "begin"
+  commit   | "commit"
+  abort    | "abort"
 }
 
 // Returns none for a line that has no command.
@@ -38,6 +44,9 @@ fn parse_operands(verb: Verb, operands: [Text]) -> Command? {
     (:delete, [key]) => :delete(key)
     (:get, [key, ..]) => :get(key, try parse_target(operands[1..]))
     (:scan, _) => :scan(try parse_target(operands))
+    (:begin, []) => :begin
+    (:commit, []) => :commit
+    (:abort, []) => :abort
     else => none
   }
 }

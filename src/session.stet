@@ -1,11 +1,15 @@
 // Carries out a script's commands on an open store, and prints the answers.
 import shlex { quote }
 import ./history { Discarded }
-import ./script { Command, Target }
+import ./script { Command, Mistake, Target }
 import ./store { Changes, DamagedValue, Full, Store }
 import ./timeline { Unreadable }
 
-pub type Session { store: Store, pub readonly has_refused: Bool = false }
+pub type Session {
+  store: Store,
+  batch: Changes? = none,  // what has been put and deleted since `begin`
+  pub readonly has_refused: Bool = false,
+}
 
 pub fn Session.new(take store: Store) -> Session { Session { store } }
 
@@ -23,13 +27,26 @@ pub fn Session.run(edit self, command: Command) {
   }
 }
 
+pub fn Session.is_in_batch(self) -> Bool { @batch is not none }
+
 fn Session.carry_out(edit self, command: Command) {
+  if @is_in_batch() and command is not (:put(_, _) | :delete(_) | :commit | :abort) {
+    fail Mistake { message: "only put and delete can come between begin and commit" }
+  }
+
   match command {
     :put(key, value) => @change(key, value)
     :delete(key) => @change(key, none)
     :get(key, target) => @get(key, target)
     :scan(target) => @scan(target)
+    :begin => @batch = Changes()
+    :commit => @write(@end_batch())
+    :abort => _ = @end_batch()
   }
+}
+
+fn Session.end_batch(edit self) -> Changes {
+  @batch.take() else fail Mistake { message: "there's no begin before this" }
 }
 
 fn Session.explain(self, unreadable: Unreadable) -> Text {
@@ -66,9 +83,7 @@ fn Session.scan(self, target: Target) {
 fn print_value(key: Str, value: Str) { Console.print("{quote(key)} = {quote(value)}") }
 
 fn Session.change(edit self, key: Str, value: Text?) {
-  var changes = Changes()
-  changes[key] = value
-  @write(changes)
+  if edit @batch is some(batch) { batch[key] = value } else { @write(Map.of_pairs([(key, value)])) }
 }
 
 fn Session.write(edit self, changes: Changes) {
