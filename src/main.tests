@@ -9,10 +9,10 @@ fn with_store(budget: Str, scene: fn()) {
   })
 }
 
-fn lines(texts: [Str]) -> Text { texts.map(text => "{text}\n").join("") }
-fn session(commands: [Str]) -> CommandResult { run_command("run store", input: lines(commands)) }
+fn lines(texts: [Text]) -> Text { texts.map(text => "{text}\n").join("") }
+fn session(commands: [Text]) -> CommandResult { run_command("run store", input: lines(commands)) }
 
-fn answers(texts: [Str], exit_code: Int = 0) -> CommandResult {
+fn answers(texts: [Text], exit_code: Int = 0) -> CommandResult {
   CommandResult { exit_code, stdout: lines(texts) }
 }
 
@@ -119,5 +119,46 @@ test "a batch that's refused, broken or unfinished writes nothing" with scenario
       == failure(2, "the script ends before its commit, so that batch wasn't written")
     expect session(["commit"]) == failure(2, "line 1: there's no begin before this")
     expect session(["scan"]) == answers([])
+  })
+}
+
+// Enough writes to push every unprotected moment out of a 1K store.
+fn churn() -> List<Text> { List.filled_by(30, index => "put a {index}") }
+
+test "a pin outlasts its session and any number of writes" with scenarios {
+  with_store("1K", () => {
+    expect session(["put a first", "put a second", "pin audit at 1"])
+      == answers(["wrote moment 1", "wrote moment 2", "pinned moment 1 as audit"])
+    expect session(churn()).exit_code == 0
+    expect session(["get a at audit", "unpin audit"]) == answers(["a = first", "unpinned audit"])
+    expect session(churn()).stdout.contains("discarded moment 1,")
+  })
+}
+
+test "a snapshot holds its moment until it's closed or its session ends" with scenarios {
+  with_store("1K", () => {
+    first =
+      session(["put a first", "open view"] + churn() + ["scan at view"] + each([], ["close view"]))
+    expect first.exit_code == 0 and first.stdout.contains("opened moment 1 as view\n")
+    expect first.stdout.contains("a = first\n")
+    expect session(["scan at view"])
+      == answers(["refused: there's no pin or snapshot named view"], 1)
+    expect session(churn()).stdout.contains("discarded moment 1,")
+  })
+}
+
+test "a hold is refused for a bad name or a moment that's gone" with scenarios {
+  with_store("1K", () => {
+    expect session(["pin early"]) == answers(["refused: nothing has been written yet"], 1)
+    _ = session(["put a {"x".repeat(400)}", "put a 2", "put a 3", "pin kept"])
+    expect session(["pin late at 1", "open kept", "close kept", "unpin other"]) == answers(
+      [
+        "refused: that moment was discarded; the nearest retained is 2",
+        "refused: there's already a pin or a snapshot named kept",
+        "refused: there's no snapshot named kept",
+        "refused: there's no pin named other",
+      ],
+      1,
+    )
   })
 }

@@ -1,8 +1,11 @@
 // The lines of a session's script. Words are quoted as in a shell, and # starts a comment.
 import shlex
 
+// The name of a pin or a snapshot, which mustn't look like a moment's number.
+pub type Name = Text where it.size > 0 and it[0] is not ('0'..='9' | '+' | '-')
+
 // The moment that a command is about.
-pub type Target = latest | number(Int)
+pub type Target = latest | number(Int) | named(Name)
 
 pub type Command =
   | put(key: Text, value: Text)
@@ -12,6 +15,10 @@ pub type Command =
   | begin
   | commit
   | abort
+  | pin(Name, Target)
+  | unpin(Name)
+  | open(Name, Target)
+  | close(Name)
 
 // A line that can't be carried out as it's written. It ends the session.
 pub data Mistake { message: Text }
@@ -24,6 +31,10 @@ table Verb | usage: Str {
   begin    | "begin"
   commit   | "commit"
   abort    | "abort"
+  pin      | "pin NAME [at MOMENT]"
+  unpin    | "unpin NAME"
+  open     | "open NAME [at MOMENT]"
+  close    | "close NAME"
 }
 
 // Returns none for a line that has no command.
@@ -47,6 +58,10 @@ fn parse_operands(verb: Verb, operands: [Text]) -> Command? {
     (:begin, []) => :begin
     (:commit, []) => :commit
     (:abort, []) => :abort
+    (:pin, [name, ..]) => :pin(parse_name(name), try parse_target(operands[1..]))
+    (:unpin, [name]) => :unpin(parse_name(name))
+    (:open, [name, ..]) => :open(parse_name(name), try parse_target(operands[1..]))
+    (:close, [name]) => :close(parse_name(name))
     else => none
   }
 }
@@ -54,7 +69,16 @@ fn parse_operands(verb: Verb, operands: [Text]) -> Command? {
 fn parse_target(words: [Text]) -> Target? {
   match words {
     [] => :latest
-    ["at", word] => :number(try word.to_int())
+    ["at", word] => if Name.of(word) is some(name) {
+      :named(name)
+    } else {
+      :number(try word.to_int())
+    }
     else => none
   }
+}
+
+fn parse_name(word: Str) -> Name {
+  Name.of(word)
+    else fail Mistake { message: "a name can't be empty, or begin with a digit or a sign" }
 }

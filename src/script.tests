@@ -5,6 +5,8 @@ expect parse(`put 'Ada L' "12 High St"  # moved`) == :put("Ada L", "12 High St")
 expect parse("get at") == :get("at", :latest)
 expect parse("get at at 3") == :get("at", :number(3))
 expect parse("scan at 3") == :scan(:number(3))
+expect parse("pin audit at view") == :pin("audit", :named("view"))
+expect parse("open 2026") fails Mistake { .. } and parse("pin ''") fails Mistake { .. }
 expect parse("put a b c") fails Mistake { message: "expected put KEY VALUE" }
 expect parse("get a at") fails Mistake { message: "expected get KEY [at MOMENT]" }
 expect parse("scan at 99999999999999999999") fails Mistake { message: "expected scan [at MOMENT]" }

@@ -2,7 +2,7 @@
 import shlex { quote }
 import ./history { Discarded }
 import ./script { Command, Mistake, Target }
-import ./store { Changes, DamagedValue, Full, Store }
+import ./store { Changes, DamagedValue, Full, NameProblem, Store }
 import ./timeline { Unreadable }
 
 pub type Session {
@@ -19,6 +19,7 @@ pub fn Session.run(edit self, command: Command) {
     reason = match e {
       Unreadable(unreadable) => @explain(unreadable)
       Full(full) => "this needs {full.needed} bytes, and at most {full.possible} can be made free"
+      NameProblem(problem) => explain_name(problem)
       else => fail e
     }
 
@@ -42,6 +43,24 @@ fn Session.carry_out(edit self, command: Command) {
     :begin => @batch = Changes()
     :commit => @write(@end_batch())
     :abort => _ = @end_batch()
+    :pin(name, target) => {
+      moment = @resolve(target)
+      print_discarded(@store.pin(name, moment, Clock.now()))
+      Console.print("pinned moment {moment} as {quote(name)}")
+    }
+    :unpin(name) => {
+      @store.unpin(name)
+      Console.print("unpinned {quote(name)}")
+    }
+    :open(name, target) => {
+      moment = @resolve(target)
+      @store.open_snapshot(name, moment)
+      Console.print("opened moment {moment} as {quote(name)}")
+    }
+    :close(name) => {
+      @store.close_snapshot(name)
+      Console.print("closed {quote(name)}")
+    }
   }
 }
 
@@ -59,10 +78,20 @@ fn Session.explain(self, unreadable: Unreadable) -> Text {
   }
 }
 
+fn explain_name(problem: NameProblem) -> Text {
+  match problem {
+    :taken(name) => "there's already a pin or a snapshot named {quote(name)}"
+    :unknown(name) => "there's no pin or snapshot named {quote(name)}"
+    :no_such_pin(name) => "there's no pin named {quote(name)}"
+    :no_such_snapshot(name) => "there's no snapshot named {quote(name)}"
+  }
+}
+
 fn Session.resolve(self, target: Target) -> Int {
   match target {
     :latest => @store.latest()
     :number(number) => number
+    :named(name) => @store.moment_named(name)
   }
 }
 

@@ -31,7 +31,7 @@ pub data Full { needed: Int, possible: Int }
 pub data DamagedValue { key: Text }
 
 // Pins and snapshots share one set of names.
-pub type NameProblem = taken(Text) | no_such_pin(Text) | no_such_snapshot(Text)
+pub type NameProblem = taken(Text) | unknown(Text) | no_such_pin(Text) | no_such_snapshot(Text)
 
 fn file_in(folder: Path) -> Path { "{folder}/history" }
 
@@ -51,6 +51,11 @@ pub fn open(folder: Path) -> Store {
 }
 
 pub fn Store.latest(self) -> Int { @history.timeline.latest() }
+
+// Returns the moment that a pin or a snapshot holds.
+pub fn Store.moment_named(self, name: Str) -> Int {
+  @history.timeline.holds.get(name)?.moment else fail NameProblem.unknown(name)
+}
 
 pub fn Store.get(self, key: Str, moment: Int) -> Text? {
   @read_value(key, try @history.read(key, moment))
