@@ -162,3 +162,54 @@ test "a hold is refused for a bad name or a moment that's gone" with scenarios {
     )
   })
 }
+
+test "the moments are listed with their times, their own bytes and their holds" with scenarios {
+  with_store("1K", () => {
+    _ = session(["clock 2026-01-01", "put a 1", "put b 1", "pin year", "pin audit"])
+    _ = session(["clock 2026-01-02T09:30:00Z", "put b 2"])
+    expect session(["open view at 1", "moments", "usage"]) == answers([
+      "opened moment 1 as view",
+      "moment 1 at 2026-01-01T00:00:00.000Z, would free 64 bytes, open as view",
+      "moment 2 at 2026-01-01T00:00:00.000Z, would free 128 bytes, pinned as audit, pinned as year",
+      "moment 3 at 2026-01-02T09:30:00.000Z, latest",
+      "1024 bytes: 512 used, 192 free, 320 reserved",
+    ])
+  })
+}
+
+test "a plan changes nothing, and a write of that size then follows it" with scenarios {
+  with_store("1K", () => {
+    _ = session(["clock 2026-01-01", "put a 1", "put a 2", "put a 3", "put a 4", "put a 5"])
+    expect session([
+      "clock 2026-01-02",
+      "plan 64",
+      "plan 256",
+      "plan 1K",
+      "put b {"x".repeat(150)}",
+    ])
+      == answers(
+        [
+          "nothing would be discarded",
+          "would discard moment 1, freeing 128 bytes",
+          "would discard moment 2, freeing 128 bytes",
+          "refused: this needs 1024 bytes, and at most 576 can be made free",
+          "discarded moment 1, freeing 128 bytes",
+          "discarded moment 2, freeing 128 bytes",
+          "wrote moment 6",
+        ],
+        1,
+      )
+  })
+}
+
+test "the clock can't be set to the future, or to before the latest moment" with scenarios {
+  with_store("1K", () => {
+    _ = session(["clock 2026-01-02", "put a 1", "put a 2"])
+    expect session(["clock 9026-01-01", "put a 3"])
+      == failure(2, "line 1: that time is in the future")
+    expect session(["clock 2026-01-01", "put a 3"])
+      == failure(2, "line 1: that time is before the latest moment, 2026-01-02T00:00:00.000Z")
+    expect session(["clock 2026-01-02", "clock now", "put a 3"]) == answers(["wrote moment 3"])
+    expect session(["moments"]).stdout.count("2026-01-02") == 2
+  })
+}

@@ -1,5 +1,7 @@
 // The lines of a session's script. Words are quoted as in a shell, and # starts a comment.
+import settings
 import shlex
+import time
 
 // The name of a pin or a snapshot, which mustn't look like a moment's number.
 pub type Name = Text where it.size > 0 and it[0] is not ('0'..='9' | '+' | '-')
@@ -19,11 +21,15 @@ pub type Command =
   | unpin(Name)
   | open(Name, Target)
   | close(Name)
+  | moments
+  | usage
+  | plan(bytes: Size)
+  | clock(Moment?)  // none goes back to the machine's clock
 
 // A line that can't be carried out as it's written. It ends the session.
 pub data Mistake { message: Text }
 
-table Verb | usage: Str {
+table Verb | form: Str {
   put      | "put KEY VALUE"
   delete   | "delete KEY"
   get      | "get KEY [at MOMENT]"
@@ -35,6 +41,10 @@ table Verb | usage: Str {
   unpin    | "unpin NAME"
   open     | "open NAME [at MOMENT]"
   close    | "close NAME"
+  moments  | "moments"
+  usage    | "usage"
+  plan     | "plan SIZE"
+  clock    | "clock 2026-03-31, clock 2026-03-31T17:00:00Z or clock now"
 }
 
 // Returns none for a line that has no command.
@@ -46,7 +56,7 @@ pub fn parse(line: [u8]) -> Command? {
   verb = Verb.from_name(first)
     else fail Mistake { message: "the commands are {Verb.all.map(known => known.name).join(", ")}" }
 
-  parse_operands(verb, words[1..]) else fail Mistake { message: "expected {verb.usage}" }
+  parse_operands(verb, words[1..]) else fail Mistake { message: "expected {verb.form}" }
 }
 
 fn parse_operands(verb: Verb, operands: [Text]) -> Command? {
@@ -62,6 +72,11 @@ fn parse_operands(verb: Verb, operands: [Text]) -> Command? {
     (:unpin, [name]) => :unpin(parse_name(name))
     (:open, [name, ..]) => :open(parse_name(name), try parse_target(operands[1..]))
     (:close, [name]) => :close(parse_name(name))
+    (:moments, []) => :moments
+    (:usage, []) => :usage
+    (:plan, [size]) => :plan(try Size.of(try settings.SizeBase.binary.parse_size(size)))
+    (:clock, ["now"]) => :clock(none)
+    (:clock, [word]) => :clock(try parse_time(word))
     else => none
   }
 }
@@ -82,3 +97,5 @@ fn parse_name(word: Str) -> Name {
   Name.of(word)
     else fail Mistake { message: "a name can't be empty, or begin with a digit or a sign" }
 }
+
+fn parse_time(word: Str) -> Moment? { time.Date.parse(word)?.start_of_day() else time.parse(word) }

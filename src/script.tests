@@ -7,6 +7,9 @@ expect parse("get at at 3") == :get("at", :number(3))
 expect parse("scan at 3") == :scan(:number(3))
 expect parse("pin audit at view") == :pin("audit", :named("view"))
 expect parse("open 2026") fails Mistake { .. } and parse("pin ''") fails Mistake { .. }
+expect parse("clock 1970-01-02") == :clock(Moment.from_seconds(86_400))
+expect parse("clock 1970-01-01T01:00:05+01:00") == :clock(Moment.from_seconds(5))
+expect parse("clock 2026-02-30") fails Mistake { .. }
 expect parse("put a b c") fails Mistake { message: "expected put KEY VALUE" }
 expect parse("get a at") fails Mistake { message: "expected get KEY [at MOMENT]" }
 expect parse("scan at 99999999999999999999") fails Mistake { message: "expected scan [at MOMENT]" }

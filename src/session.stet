@@ -1,13 +1,15 @@
 // Carries out a script's commands on an open store, and prints the answers.
 import shlex { quote }
+import time
 import ./history { Discarded }
 import ./script { Command, Mistake, Target }
-import ./store { Changes, DamagedValue, Full, NameProblem, Store }
+import ./store { Changes, DamagedValue, Full, NameProblem, Store, Usage }
 import ./timeline { Unreadable }
 
 pub type Session {
   store: Store,
   batch: Changes? = none,  // what has been put and deleted since `begin`
+  clock: Moment? = none,   // the time that the script has set
   pub readonly has_refused: Bool = false,
 }
 
@@ -45,7 +47,7 @@ fn Session.carry_out(edit self, command: Command) {
     :abort => _ = @end_batch()
     :pin(name, target) => {
       moment = @resolve(target)
-      print_discarded(@store.pin(name, moment, Clock.now()))
+      print_discarded(@store.pin(name, moment, @now()))
       Console.print("pinned moment {moment} as {quote(name)}")
     }
     :unpin(name) => {
@@ -61,6 +63,13 @@ fn Session.carry_out(edit self, command: Command) {
       @store.close_snapshot(name)
       Console.print("closed {quote(name)}")
     }
+    :moments => @list_moments()
+    :usage => {
+      Usage { budget, used, free, reserved } = @store.usage()
+      Console.print("{budget} bytes: {used} used, {free} free, {reserved} reserved")
+    }
+    :plan(bytes) => @plan(bytes)
+    :clock(wanted) => @set_clock(wanted)
   }
 }
 
@@ -116,7 +125,7 @@ fn Session.change(edit self, key: Str, value: Text?) {
 }
 
 fn Session.write(edit self, changes: Changes) {
-  outcome = @store.write(changes, Clock.now())
+  outcome = @store.write(changes, @now())
   print_discarded(outcome.discarded)
   Console.print(if outcome.moment is some(number) { "wrote moment {number}" } else { "unchanged" })
 }
@@ -125,4 +134,54 @@ fn print_discarded(discarded: [Discarded]) {
   for moment in discarded {
     Console.print("discarded moment {moment.number}, freeing {moment.bytes()} bytes")
   }
+}
+
+fn Session.list_moments(self) {
+  var notes = Map<Int, Text>()
+  holds = @store.history.timeline.holds
+  for name in holds.keys().sorted() {
+    hold = holds[name]
+    how = if hold.kind is :pin(_) { "pinned" } else { "open" }
+    notes.get_or_insert(hold.moment, "").add(", {how} as {quote(name)}")
+  }
+
+  for retained in @store.history.timeline.moments {
+    number = retained.number
+    weight = if number == @store.latest() {
+      "latest"
+    } else {
+      "would free {retained.own_bytes} bytes"
+    }
+
+    Console.print(
+      "moment {number} at {time.format_ms(retained.time)}, {weight}{notes.get(number) else ""}"
+    )
+  }
+}
+
+fn Session.plan(self, bytes: Size) {
+  discarded = @store.plan(bytes, @now())
+  if discarded.is_empty() { Console.print("nothing would be discarded") }
+  for moment in discarded {
+    Console.print("would discard moment {moment.number}, freeing {moment.bytes()} bytes")
+  }
+}
+
+fn Session.now(self) -> Moment { @clock else Clock.now() }
+
+// A moment's time can't be corrected later, so a date that's out of order ends the session before
+// anything is written with it.
+fn Session.set_clock(edit self, clock: Moment?) {
+  if clock is some(wanted) {
+    if wanted > Clock.now() { fail Mistake { message: "that time is in the future" } }
+
+    // Moments that were written at one setting of the clock are microseconds apart.
+    if @store.history.timeline.moments.last() is some(latest) and wanted + 1s <= latest.time {
+      fail Mistake {
+        message: "that time is before the latest moment, {time.format_ms(latest.time)}",
+      }
+    }
+  }
+
+  @clock = clock
 }

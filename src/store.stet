@@ -27,6 +27,9 @@ pub data Outcome { moment: Int?, discarded: List<Discarded> = [] }
 // A change needs more bytes than would be free with every unprotected moment given up.
 pub data Full { needed: Int, possible: Int }
 
+// How the budget is spent. `reserved` is the file's own bookkeeping, and what's kept for deletions.
+pub data Usage { budget: Int, used: Int, free: Int, reserved: Int }
+
 // The value's bytes in the file fail their checksum. Other values can still be read.
 pub data DamagedValue { key: Text }
 
@@ -174,10 +177,27 @@ fn Store.make_room(
 ) -> List<Discarded> {
   needed = records.sum(record => @file.cost(record))
   free = @file.free_bytes() - if may_use_reserve { 0 } else { @reserve() }
-  discarded = @history.free(needed - free, span) catch no_room {
-    fail Full { needed, possible: max(free + no_room.available, 0) }
-  }
-
+  discarded = thin(edit @history, needed, free, span)
   if not discarded.is_empty() { @file.remove(discarded.flat_map(moment => moment.records)) }
   discarded
+}
+
+// `free` is negative while a deletion has borrowed from the reserve.
+fn thin(edit history: History, needed: Int, free: Int, span: Span) -> List<Discarded> {
+  history.free(needed - free, span) catch no_room {
+    fail Full { needed, possible: max(free + no_room.available, 0) }
+  }
+}
+
+// Returns what a write that needs this many bytes would give up, and changes nothing.
+pub fn Store.plan(self, needed: Size, now: Moment) -> List<Discarded> {
+  var trial = copy @history
+  thin(edit trial, needed, @file.free_bytes() - @reserve(), @span_until(now))
+}
+
+pub fn Store.usage(self) -> Usage {
+  budget = @file.layout.budget
+  used = @file.layout.capacity() - @file.free_bytes()
+  free = max(@file.free_bytes() - @reserve(), 0)
+  Usage { budget, used, free, reserved: budget - used - free }
 }
