@@ -8,7 +8,7 @@ import ./layout { Budget }
 import ./record_file { Damaged }
 import ./script { Mistake }
 import ./session { Session }
-import ./store { DamagedValue }
+import ./store { DamagedValue, NoStore }
 
 // A versioned store that thins its readable past to fit a byte budget.
 type Action =
@@ -70,6 +70,7 @@ fn main() -> u8 {
     match e {
       BadScript(bad) => report(mistake_code, bad.message)
       io.Error(error) => report(store_failed_code, "{error}")
+      NoStore(_) => report(store_failed_code, "there's no store in that folder")
       Damaged(damaged) => report(store_failed_code, "the store is damaged: {damaged.part}")
       DamagedValue(damaged) => report(store_failed_code, "the value of {damaged.key} is damaged")
     }

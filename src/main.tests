@@ -1,5 +1,7 @@
 // These tests run the real main on a simulated machine.
-import server/scenarios { CommandResult, run_command, write_file }
+import server/scenarios {
+  CommandResult, check_all_or_nothing, check_concurrent, run_command, write_file,
+}
 
 // Runs a test's commands on a machine with an empty store. A budget of 1K has 13 cells of 64 bytes.
 fn with_store(budget: Str, scene: fn()) {
@@ -89,7 +91,7 @@ test "each way of failing to start" with scenarios {
     }
 
     expect run_command("run store none") == failure(2, `"none": no such file or folder`)
-    expect run_command("run other") == failure(3, `"other/": no such file or folder`)
+    expect run_command("run other") == failure(3, "there's no store in that folder")
     expect run_command("create store --budget 2K")
       == failure(3, `"store/history": it already exists`)
     write_file("store/history", "something else".repeat(20))
@@ -211,5 +213,53 @@ test "the clock can't be set to the future, or to before the latest moment" with
       == failure(2, "line 1: that time is before the latest moment, 2026-01-02T00:00:00.000Z")
     expect session(["clock 2026-01-02", "clock now", "put a 3"]) == answers(["wrote moment 3"])
     expect session(["moments"]).stdout.count("2026-01-02") == 2
+  })
+}
+
+// A full store with a pin, several keys and a deletion. Any write has to discard something.
+fn fill_store() {
+  _ = session([
+    "clock 2026-01-01", "put a 1", "pin first", "put b 1", "delete a", "put b 2", "put c 1",
+  ])
+}
+
+// Reading these shows every value at every moment, with no time from the machine's clock.
+fn write_reader() {
+  write_file("read", lines(["usage", "scan"] + List.filled_by(4, index => "scan at {index + 1}")))
+}
+
+table Change | script: Str {
+  batch      | "begin\nput a a-value-that-is-long-enough-to-need-a-second-cell\ndelete b\ncommit\n"
+  pin        | "pin second at 2\n"
+  unpin      | "unpin first\n"
+}
+
+test "whatever fails, a change that has room is made whole or not at all" with scenarios {
+  change = each(Change.all)
+  with_store("4K", () => {
+    fill_store()
+    write_reader()
+    check_all_or_nothing("run store", input: change.script, reads: ["run store read"])
+  })
+}
+
+test "whatever fails, a store is created whole or not at all" with scenarios {
+  scenarios.run(main, autostart: false, files: [("read", "usage\n")], () => {
+    check_all_or_nothing("create store --budget 1K", reads: ["run store read"])
+  })
+}
+
+test "two sessions at once act as if one ran after the other" with scenarios {
+  (first, second) = (each(Change.all), each(Change.all))
+  with_store("1K", () => {
+    fill_store()
+    write_reader()
+    check_concurrent(
+      "run store",
+      "run store",
+      reads: ["run store read"],
+      first_input: "clock 2026-02-01\n{first.script}",
+      second_input: "clock 2026-02-01\n{second.script}scan\n",
+    )
   })
 }

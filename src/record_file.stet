@@ -64,6 +64,7 @@ pub fn open<E>(path: Path, visit: fn(Place, [u8]) fails E) -> RecordFile {
 
   if digest != header.digest { fail Damaged { part: "a record is missing" } }
   opened.recover(newest)
+  io.sync_parent(path)  // A `create` that was killed may not have saved the name.
   opened
 }
 

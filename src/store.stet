@@ -30,6 +30,9 @@ pub data Full { needed: Int, possible: Int }
 // How the budget is spent. `reserved` is the file's own bookkeeping, and what's kept for deletions.
 pub data Usage { budget: Int, used: Int, free: Int, reserved: Int }
 
+// The folder is missing, or `create` never finished in it.
+pub data NoStore {}
+
 // The value's bytes in the file fail their checksum. Other values can still be read.
 pub data DamagedValue { key: Text }
 
@@ -46,7 +49,9 @@ pub fn create(folder: Path, budget: Budget) {
 
 // Waits until no other program has the store open.
 pub fn open(folder: Path) -> Store {
-  lock = io.lock("{folder}/")
+  lock = io.lock("{folder}/") catch io.Error { reason: :missing, .. } { fail NoStore {} }
+  if not io.exists(file_in(folder)) { fail NoStore {} }
+
   var loader = Loader.new()
   file = record_file.open(file_in(folder), (place, encoded) => loader.add(place, encoded))
   began = loader.began
