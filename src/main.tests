@@ -1,6 +1,7 @@
 // These tests run the real main on a simulated machine.
 import server/scenarios {
-  CommandResult, check_all_or_nothing, check_concurrent, run_command, write_file,
+  CommandResult, check_all_or_nothing, check_concurrent, power_loss, read_file_bytes, run_command,
+  write_file,
 }
 
 // Runs a test's commands on a machine with an empty store. A budget of 1K has 13 cells of 64 bytes.
@@ -261,5 +262,74 @@ test "two sessions at once act as if one ran after the other" with scenarios {
       first_input: "clock 2026-02-01\n{first.script}",
       second_input: "clock 2026-02-01\n{second.script}scan\n",
     )
+  })
+}
+
+// Moment n is written by `nth_write(n)` on day n, and reads as `nth_scan(n)`. The values' sizes
+// vary, so that chains of different lengths reuse each other's cells.
+fn nth_value(number: Int) -> Text { "v{number}".pad_end(3 + number * 37 % 100, '_') }
+
+fn nth_write(number: Int) -> List<Text> {
+  [
+    "clock 2026-01-{number.zero_pad(2)}",
+    "begin",
+    "put a {nth_value(number)}",
+    if number % 2 == 1 { "put odd {number}" } else { "delete odd" },
+    "commit",
+  ]
+}
+
+fn nth_scan(number: Int) -> CommandResult {
+  answers(["a = {nth_value(number)}"] + if number % 2 == 1 { ["odd = {number}"] } else { [] })
+}
+
+// Returns the number in each line that has this prefix.
+fn numbers_after(prefix: Str, output: Str) -> List<Int> {
+  output.lines()
+    .filter_map(line => (try line.strip_prefix(prefix)).split_in(ascii_set(" ,")).first()?.to_int())
+}
+
+// Checks all that the earlier sessions' output promised, and returns the retained moments.
+fn expect_promises_kept(output: Str) -> List<Int> {
+  listing = session(["moments"])
+  retained = numbers_after("moment ", listing.stdout)
+  expect listing.exit_code == 0 and listing.stdout.contains("pinned as first") and retained[0] == 1
+  expect numbers_after("wrote moment ", output).all(number => number <= retained[retained.size - 1])
+  expect not numbers_after("discarded moment ", output).any(number => retained.has(number))
+  for number in retained { expect session(["scan at {number}"]) == nth_scan(number) }
+  expect (read_file_bytes("store/history") else panic("the store is gone")).size <= 1600
+  retained
+}
+
+test "whatever fails while the past is thinned, what remains reads as it was written"
+    with scenarios {
+  set_time_limit(120s)
+  with_store("1600", () => {
+    _ = session(nth_write(1) + ["pin first"] + [2, 3, 4, 5].flat_map(nth_write))
+    var output = simulate(() => session([6, 7, 8].flat_map(nth_write)).stdout)
+
+    // Whatever a later session has shown has to survive a power cut too.
+    retained = expect_promises_kept(output)
+    power_loss()
+    expect expect_promises_kept(output) == retained
+
+    // The store is still good for writing, and no space has leaked.
+    latest = retained[retained.size - 1]
+    for number in latest + 1..=10 { output += session(nth_write(number)).stdout }
+    power_loss()
+    expect output.contains("discarded") and expect_promises_kept(output).last() == 10
+
+    // Of 22 cells, moment 1 and its pin take 4, the latest moment 4 and the reserve 2.
+    expect session(["plan 2K"]).stdout.contains("at most 768 can be made free")
+  })
+}
+
+test "a write lasts even if the store's creation was cut off at its last step" with scenarios {
+  scenarios.run(main, autostart: false, () => {
+    _ = simulate(() => run_command("create store --budget 1K"))
+    if session(["put a 1"]).exit_code != 0 { return }
+
+    power_loss()
+    expect session(["get a"]) == answers(["a = 1"])
   })
 }

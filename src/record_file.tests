@@ -1,3 +1,4 @@
+import io
 import system { FakeDisk }
 import ./place { Place }
 import ./record { Record }
@@ -94,4 +95,32 @@ test "a file that was cut short is refused" {
   size = each(0, 100, 130, 200)
   Fs.files["file"].truncate(size)
   expect reopen() fails Damaged { part: "it has been cut short" }
+}
+
+test "after a failed sync, what the next run finds survives a power cut" {
+  create("file", 1024)
+  var file = reopen().0
+  _ = file.add([sample(1, 70)])
+
+  Disk.syncs_before_failure = each(0, 1)
+  expect file.add([sample(2, 70)]) fails io.Error { .. }
+  Disk.syncs_before_failure = none
+
+  (_, found) = reopen()
+  Disk.restart(each(0..4))
+  expect reopen().1 == found
+}
+
+test "a power cut that garbles what was being written leaves the commit before or after it" {
+  create("file", 4096)
+  var file = reopen().0
+  places = file.add([sample(1, 200), sample(2, 70)])
+  file.remove([places[0]])
+
+  Disk.garbles_torn_writes = true
+  Disk.power_loss_after = each(0..8)
+  _ = file.add([sample(3, 240)]) catch io.Error(_) {}
+  Disk.restart(each(0..20))
+  found = reopen().1.values()
+  expect found == [sample(2, 70)] or found == [sample(3, 240), sample(2, 70)]
 }
