@@ -3,6 +3,7 @@
 import cli
 import io
 import settings
+import shlex
 import system
 import ./layout { Budget }
 import ./record_file { Damaged }
@@ -72,7 +73,8 @@ fn main() -> u8 {
       io.Error(error) => report(store_failed_code, "{error}")
       NoStore(_) => report(store_failed_code, "there's no store in that folder")
       Damaged(damaged) => report(store_failed_code, "the store is damaged: {damaged.part}")
-      DamagedValue(damaged) => report(store_failed_code, "the value of {damaged.key} is damaged")
+      DamagedValue(damaged) =>
+        report(store_failed_code, "the value of {shlex.quote(damaged.key)} is damaged")
     }
   }
 }

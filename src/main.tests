@@ -333,3 +333,13 @@ test "a write lasts even if the store's creation was cut off at its last step" w
     expect session(["get a"]) == answers(["a = 1"])
   })
 }
+
+test "a scan shows the other values before it reports a damaged one" with scenarios {
+  with_store("1K", () => {
+    _ = session(["put 'a b' precious", "put c fine"])
+    file = read_file_bytes("store/history") else panic("the store is gone")
+    write_file("store/history", file.replace("precious", "previous"))
+    expect session(["scan"])
+      == CommandResult { ..failure(3, "the value of 'a b' is damaged"), stdout: "c = fine\n" }
+  })
+}

@@ -97,14 +97,13 @@ test "a file that was cut short is refused" {
   expect reopen() fails Damaged { part: "it has been cut short" }
 }
 
-test "after a failed sync, what the next run finds survives a power cut" {
+test "after a failed write or sync, what the next run finds survives a power cut" {
   create("file", 1024)
   var file = reopen().0
   _ = file.add([sample(1, 70)])
 
-  Disk.syncs_before_failure = each(0, 1)
+  Disk.failing_changes = [each(0..6)]
   expect file.add([sample(2, 70)]) fails io.Error { .. }
-  Disk.syncs_before_failure = none
 
   (_, found) = reopen()
   Disk.restart(each(0..4))

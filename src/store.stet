@@ -69,9 +69,15 @@ pub fn Store.get(self, key: Str, moment: Int) -> Text? {
   @read_value(key, try @history.read(key, moment))
 }
 
-// Passes `visit` each key and value of a moment, in the order of the keys.
+// Passes `visit` each key and value of a moment, in the order of the keys. If a value is damaged,
+// this visits the others before it fails, so that they can be rescued.
 pub fn Store.scan(self, moment: Int, visit: fn(Str, Str)) {
-  for (key, place) in @history.read_all(moment) { visit(key, @read_value(key, place)) }
+  var damaged: DamagedValue? = none
+  for (key, place) in @history.read_all(moment) {
+    visit(key, @read_value(key, place)) catch DamagedValue(e) { damaged = damaged else e }
+  }
+
+  if damaged is some(first) { fail first }
 }
 
 fn Store.read_value(self, key: Str, place: Place) -> Text {
