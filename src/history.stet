@@ -13,6 +13,16 @@ pub type History {
   // where to look for versions to free, so no read depends on it.
   changed: Map<Int, Set<Text>> = Map(),
 }
+  // Whatever is done, each earlier moment that remains reads exactly as it did.
+  claim every method {
+    every retained in @timeline.moments {
+      if retained.number <= (old self).timeline.latest() {
+        (old self).timeline.has(retained.number) and every key: Text {
+          value_in(@keys, key, retained.number) == value_in(old @keys, key, retained.number)
+        }
+      }
+    }
+  }
 
 // A moment that was given up, and the records that nothing needs any more.
 pub data Discarded { number: Int, records: List<Place> }
@@ -97,6 +107,10 @@ pub fn History.free(edit self, wanted: Int, span: Span) -> List<Discarded> fails
   // No pin or snapshot is dropped to make room, so the Timeline's claims keep their moments.
   claim identical(@timeline.holds, old @timeline.holds)
   claim @timeline.latest() == (old self).timeline.latest()
+
+  claim if succeeds {
+    result.sum(moment => moment.records.sum(record => record.bytes)) >= wanted
+  }
 
   // A refusal costs no history, and nor does a write that fits already.
   claim if fails or wanted <= 0 { identical(self, old self) }

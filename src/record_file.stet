@@ -113,6 +113,10 @@ fn read_part(file: io.File, at: Int, size: Int) -> List<u8> {
 // been killed before its sync, or its sync may have failed, which leaves bytes that read back but
 // aren't on the disk. Only writing them again saves those.
 fn RecordFile.recover(self, newest: Copy) {
+  claim if succeeds {
+    after RecordFile.write_header(_, _) returned _ { io.File.sync returned _ }
+  }
+
   size = @layout.cell_offset(@cells.links.size)
   if @file.size() > size { @file.resize(size) }
 
@@ -173,9 +177,10 @@ pub fn RecordFile.add(edit self, records: [Record]) -> List<Place> {
 }
 
 pub fn RecordFile.remove(edit self, places: [Place]) {
-  @commit(places, are_added: false)
+  // A cell may be written over only once no crash can bring its record back.
+  claim before Cells.release(_, _) { RecordFile.commit returned _ }
 
-  // Only now may the cells be written over, since no crash can bring these records back.
+  @commit(places, are_added: false)
   for place in places { @cells.release(place.first_cell) }
 }
 
@@ -240,6 +245,7 @@ fn RecordFile.write_bitmap_page(self, start: Int) {
 
 fn RecordFile.write_header(self, which: Copy) { @write(header_offset(which), @header.encode()) }
 
+// Every write to an existing store's file goes through here.
 fn RecordFile.write(self, at: Int, bytes: [u8]) {
   proved require at + bytes.size <= @layout.budget
 
