@@ -44,6 +44,9 @@ fn file_in(folder: Path) -> Path { "{folder}/history" }
 pub fn create(folder: Path, budget: Budget) {
   io.make_folders(folder)
   _lock = io.lock("{folder}/")
+
+  // Saving would refuse too, but might first put its temporary file beside a store that's full.
+  if io.exists(file_in(folder)) { fail io.error(file_in(folder), :exists) }
   record_file.create(file_in(folder), budget)
 }
 

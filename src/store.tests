@@ -207,3 +207,9 @@ test "a name means one thing, though a pin may be repeated" {
   expect store.close_snapshot("kept") fails :no_such_snapshot("kept")
   expect reopened(store).history.timeline.holds.keys() == ["kept"]
 }
+
+test "creating a store where there is one writes nothing" {
+  create("store", 1024)
+  Fs.free_bytes = 0
+  expect create("store", 2048) fails io.Error { reason: :exists, .. }
+}

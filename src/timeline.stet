@@ -39,6 +39,9 @@ pub spec fn Timeline.has(self, number: Int) -> Bool {
 
 // Returns the latest moment's number, or 0 if nothing has been written.
 pub fn Timeline.latest(self) -> Int {
+  claim every retained in @moments { retained.number <= result }
+  claim if @moments.is_empty() { result == 0 } else { @has(result) }
+
   if @moments.is_empty() { 0 } else { @moments[@moments.size - 1].number }
 }
 
