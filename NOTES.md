@@ -21,3 +21,24 @@ SPEC.md is a brief, so these were decided here. The owner may want them otherwis
 6. After a kill or a power cut, every write that was acknowledged is there, and any other is there
    whole or not at all.
 7. Giving up a moment frees exactly the bytes that the store said it would.
+
+## Other rules that a user would notice
+- Space is counted in cells of 64 bytes, and 64 more for each further GiB of budget. Each value,
+  deletion, pin and moment takes whole cells. The 1T limit keeps a cell at 64K or less.
+- Two cells are kept for deletions, so a store that's full of current data can always delete a key,
+  unless pins or snapshots hold the space.
+- A pin takes space, so it can cost another moment or be refused. A snapshot takes none.
+- A write that would change nothing prints `unchanged` and makes no moment. Pinning the same moment
+  under the same name again does nothing.
+- Room is made in a commit of its own. So a kill or a disk error can leave moments discarded, with no
+  line printed, for a write that then wasn't made. `moments` shows what remains.
+- Moments that tie are given up oldest first. The oldest moment's gap starts at the store's first write.
+- Each moment is at least a microsecond later than the one before, even if the clock has gone back.
+  `clock` stops the session at a time in the future, or a second or more before the latest moment.
+- Pins and snapshots share one set of names, which can't begin with a digit or a sign.
+- Only `put` and `delete` can be in a batch. A batch that a script leaves open isn't written.
+- Keys and values are UTF-8 text on one line, and may be empty.
+- A damaged value can't be read, but the others can, and `put` replaces it. Damage to a key or to the
+  file's structure makes the store refuse to open, and leaves the file as it is.
+- Every session needs permission to write the store, even one that only reads, since opening it
+  finishes the recovery from any crash.
