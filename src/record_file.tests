@@ -51,6 +51,34 @@ test "the file holds what was added and not removed, within its budget" (steps: 
   expect reopen().1 == expected
 }
 
+test "a record takes whole cells, whose size depends on the budget" {
+  (budget, cell_bytes) = each((1 << 30, 64), ((1 << 30) + 1, 128), (3 << 30, 192), (1 << 40, 65536))
+  create("file", budget)
+  var file = reopen().0, expected = Map<Place, Record>()
+  free = file.free_bytes()
+
+  // A cell's last 4 bytes are its link.
+  for (size, cells) in [(cell_bytes - 4, 1), (cell_bytes - 3, 2), (3 * cell_bytes - 12, 3)] {
+    one = record_of_size(size)
+    place = file.add([one])[0]
+    expect file.cost(one) == cells * cell_bytes and place.bytes == cells * cell_bytes
+    expected[place] = one
+  }
+
+  (reopened, found) = reopen()
+  expect found == expected and reopened.free_bytes() == free - 6 * cell_bytes
+  file = reopened
+  file.remove(expected.keys())
+  expect file.free_bytes() == free
+}
+
+fn record_of_size(size: Int) -> Record {
+  var one = Record { label: [1], body: List.filled(size, u8(7)) }
+  while one.encoded_size() > size { _ = one.body.pop() }
+  expect one.encoded_size() == size
+  one
+}
+
 test "records in different pages of the bitmap survive commits that touch only one page" {
   create("file", 3 << 20)
   var file = reopen().0

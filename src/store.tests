@@ -151,6 +151,20 @@ test "a store that's full of current data can still be emptied" {
   expect store.put("again", "x".repeat(400)).moment == 2 * count + 1
 }
 
+test "a large budget is counted in its larger cells, and keeps two of them for deletions" {
+  (budget, cell_bytes) = each(((1 << 30) + 1, 128), (1 << 40, 65536))
+  var store = new_store(budget)
+  for value in ["1", "2"] { _ = store.put("a", value) }
+  free = store.file.layout.capacity() - (4 + 2) * cell_bytes
+  expect store.usage().used == 4 * cell_bytes and store.usage().free == free
+
+  now = Moment.from_seconds(1)
+  possible = free + 2 * cell_bytes
+  expect store.plan(free, now).is_empty()
+  expect store.plan(free + 1, now).map(gone => gone.bytes()) == [2 * cell_bytes]
+  expect store.plan(possible + 1, now) fails Full { needed: possible + 1, possible }
+}
+
 test "moments stay in order when the clock goes back" {
   var store = new_store(1024)
   _ = store.put("a", "1", seconds: 100)
