@@ -40,62 +40,135 @@ type Step =
   | release(name: Key)
   | reopen
 
+// A value, and the moment that wrote it.
+data Value { text: Text, since: Number }
+
 // Whole copies of every moment that was ever written, and which of them should remain.
 data Model {
-  copies: List<Map<Text, Text>> = [],
+  copies: List<Map<Text, Value>> = [],
   retained: List<Int> = [],
   pins: Map<Text, Int> = Map(),
   snapshots: Map<Text, Int> = Map(),
 }
 
-fn Model.forget(edit self, discarded: [Discarded]) {
-  for gone in discarded {
-    expect not (@pins.values() + @snapshots.values()).has(gone.number)
-    @retained.retain(number => number != gone.number)
+// The model's budget has 21 cells, each of which holds 60 bytes of a record.
+const model_budget = 1500
+const cell = 64
+const capacity = 21 * cell
+
+fn space_for(record: Record) -> Int { record.encoded_size().ceil_div(60) * cell }
+
+// A cell for the later moment, one for each deletion, and the new values.
+fn bytes_between(before: Map<Text, Value>, after: Map<Text, Value>) -> Int {
+  var bytes = cell + cell * before.count((key, _) => not after.has(key))
+  for key, value in after {
+    if before.get(key) != value {
+      bytes += space_for(Label.value(value.since, key).record(value.text))
+    }
   }
+
+  bytes
+}
+
+// What it takes to store the pins and just these moments.
+fn Model.bytes_to_store(self, moments: [Int]) -> Int {
+  var bytes = 0, previous = Map<Text, Value>()
+  for name, moment in @pins { bytes += space_for(Label.pin(name, moment).record()) }
+  for moment in moments {
+    bytes += bytes_between(previous, @copies[moment - 1])
+    previous = copy @copies[moment - 1]
+  }
+
+  bytes
+}
+
+fn Model.is_protected(self, moment: Int) -> Bool {
+  moment == @copies.size or (@pins.values() + @snapshots.values()).has(moment)
+}
+
+// Returns the refusal that's due, if these bytes can't fit beside the protected moments.
+fn Model.refusal(self, needed: Int, reserve: Int) -> Full? {
+  possible = capacity - reserve - @bytes_to_store(@retained.filter(moment => @is_protected(moment)))
+  if needed > possible { Full { needed, possible: max(possible, 0) } } else { none }
+}
+
+// Each moment has to go for want of room, and free what only it needed.
+fn Model.forget(edit self, discarded: [Discarded], wanted_free: Int) {
+  for gone in discarded {
+    used = @bytes_to_store(@retained)
+    expect not @is_protected(gone.number) and capacity - used < wanted_free
+    @retained.retain(number => number != gone.number)
+    expect gone.bytes() == used - @bytes_to_store(@retained)
+  }
+
+  expect capacity - @bytes_to_store(@retained) >= wanted_free
 }
 
 fn hold_both(edit store: Store, edit model: Model, name: Str, choice: Int, is_pin: Bool) {
   if model.retained.is_empty() or model.pins.has(name) or model.snapshots.has(name) { return }
 
   moment = model.retained[choice % model.retained.size]
-  if is_pin {
-    discarded = store.pin(name, moment, Moment.epoch()) catch Full(_) { return }
-    model.pins[name] = moment
-    model.forget(discarded)
+  model.snapshots[name] = moment
+  if not is_pin { return store.open_snapshot(name, moment) }
+
+  needed = space_for(Label.pin(name, moment).record())
+  if model.refusal(needed, reserve: 2 * cell) is some(Full { possible, .. }) {
+    file_before = io.read("store/history")
+    expect store.pin(name, moment, Moment.epoch()) fails Full { needed, possible }
+    expect io.read("store/history") == file_before
   } else {
-    store.open_snapshot(name, moment)
-    model.snapshots[name] = moment
+    model.forget(store.pin(name, moment, Moment.epoch()), wanted_free: needed + 2 * cell)
+    model.pins[name] = moment
   }
+
+  _ = model.snapshots.swap_remove(name)
 }
 
 fn write_both(edit store: Store, edit model: Model, sizes: [(Key, u8?)], seconds: Int) {
-  before = model.copies.last() else Map<Text, Text>()
-  var changes = Changes(), values = copy before
+  before = model.copies.last() else Map<Text, Value>()
+  now = Moment.from_seconds(seconds)
+  var changes = Changes(), values = copy before, reserve = 0
   for (key, size) in sizes {
-    value = size.map(bytes => "{seconds}".pad_end(bytes))
-    changes[key.text] = value
-    if value is some(text) { values[key.text] = text } else { _ = values.swap_remove(key.text) }
+    changes[key.text] = size.map(bytes => "{seconds}".pad_end(bytes))
   }
 
-  file_before = io.read("store/history")
-  outcome = store.write(changes, Moment.from_seconds(seconds)) catch Full(full) {
-    expect full.needed > full.possible and io.read("store/history") == file_before
+  for key, value in changes {
+    if value is none { _ = values.swap_remove(key) }
+    if value is some(text) and before.get(key)?.text != text {
+      values[key] = Value { text, since: model.copies.size + 1 }
+      reserve = 2 * cell
+    }
+  }
+
+  if values == before {
+    expect store.write(changes, now) == Outcome { moment: none }
     return
   }
 
-  model.forget(outcome.discarded)
-  if values == before {
-    expect outcome == Outcome { moment: none }
-  } else {
-    model.copies.push(values)
-    model.retained.push(model.copies.size)
-    expect outcome.moment == model.copies.size
+  needed = bytes_between(before, values)
+  if model.refusal(needed, reserve) is some(Full { possible, .. }) {
+    file_before = io.read("store/history")
+    if reserve > 0 {
+      expect store.plan(needed, now) fails Full { needed, possible }
+    }
+
+    expect store.write(changes, now) fails Full { needed, possible }
+    expect io.read("store/history") == file_before
+    return
   }
+
+  // A plan is for a write that has a put.
+  planned: List<Discarded>? = if reserve > 0 { store.plan(needed, now) } else { none }
+  outcome = store.write(changes, now)
+  if planned is some(discarded) { expect outcome.discarded == discarded }
+  model.forget(outcome.discarded, wanted_free: needed + reserve)
+  model.copies.push(values)
+  model.retained.push(model.copies.size)
+  expect outcome.moment == model.copies.size
 }
 
 test "every retained moment reads as it was written, within the budget" (steps: List<Step>) {
-  var store = new_store(1500), model = Model {}
+  var store = new_store(model_budget), model = Model {}
   for step in steps {
     match step {
       :write(sizes, seconds) => write_both(edit store, edit model, sizes, seconds)
@@ -113,12 +186,14 @@ test "every retained moment reads as it was written, within the budget" (steps: 
       }
     }
 
-    expect Fs.files.values().sum(file => file.size) <= 1500
+    expect Fs.files.values().sum(file => file.size) <= model_budget
+    expect store.usage().used == model.bytes_to_store(model.retained)
     expect store.numbers() == model.retained
     expect store.history.timeline.holds.size == model.pins.size + model.snapshots.size
     for index, values in model.copies {
       if model.retained.has(index + 1) {
-        expect store.values_at(index + 1) == values
+        expect store.values_at(index + 1)
+          == Map.of_pairs(values.map((key, value) => (key, value.text)))
       } else {
         expect store.get("a", index + 1) fails timeline.Unreadable.discarded(_, _)
       }
@@ -149,6 +224,43 @@ test "a store that's full of current data can still be emptied" {
   for index in 0..count { _ = store.put("{Key.long.text} {index}", none) }
   expect store.values_at(store.latest()).is_empty()
   expect store.put("again", "x".repeat(400)).moment == 2 * count + 1
+}
+
+// Of its 13 cells, only the two that are kept for deletions are free, and it has just one moment.
+fn full_store() -> Store {
+  var store = new_store(1024)
+  _ = store.write(Map.of_pairs([("a", some("1")), ("b", some("x".repeat(500)))]), Moment.epoch())
+  expect store.usage().used == 11 * 64
+  store
+}
+
+test "a batch that has a put can't spend the cells that are kept for deletions" {
+  var store = new_store(1024)
+  _ = store.put("a", "x".repeat(450))  // This leaves two cells besides the reserve.
+
+  var changes = Changes()
+  for key in each(["a", "b"], ["b", "a"]) {
+    changes[key] = if key == "a" { none } else { "1" }
+  }
+
+  expect store.write(changes, Moment.epoch()) fails Full { needed: 3 * 64, possible: 2 * 64 }
+}
+
+test "a put that changes nothing doesn't keep its batch's deletion from the reserve" {
+  var store = full_store()
+  changes: Changes = Map.of_pairs([("a", some("1")), ("b", none)])
+  expect store.write(changes, Moment.epoch()) == Outcome { moment: 2 }
+}
+
+test "a plan and the next write both pay back what a deletion has borrowed" {
+  var store = full_store()
+  _ = store.put("a", none)
+  expect store.usage() == Usage { budget: 1024, used: 13 * 64, free: 0, reserved: 3 * 64 }
+
+  // Giving up the first moment frees three cells, and two of those are owed.
+  expect store.plan(64, Moment.epoch()).map(gone => gone.bytes()) == [3 * 64]
+  expect store.plan(2 * 64, Moment.epoch()) fails Full { needed: 2 * 64, possible: 64 }
+  expect store.put("c", "1") fails Full { needed: 2 * 64, possible: 64 }
 }
 
 test "a large budget is counted in its larger cells, and keeps two of them for deletions" {
