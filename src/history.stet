@@ -52,13 +52,34 @@ pub fn History.read(self, key: Str, moment: Int) -> Place? fails timeline.Unread
 pub fn History.read_all(self, moment: Int) -> List<(Str, Place)> fails timeline.Unreadable {
   claim succeeds == @timeline.has(moment)
 
+  // It has just the records that `read` finds, with each key once and in order.
+  claim if succeeds {
+    every (key, place) in result { value_in(@keys, key, moment) == place }
+  }
+
+  claim if succeeds {
+    every key: Text {
+      if value_in(@keys, key, moment) is some(place) {
+        any pair in result { pair.0 == key and pair.1 == place }
+      }
+    }
+  }
+
+  claim if succeeds {
+    every i in 1..result.size { result[i - 1].0 < result[i].0 }
+  }
+
   _ = @timeline.find(moment)
   var found = List<(Str, Place)>()
   for key, versions in @keys {
+    invariant every pair in found { not _rest.has(pair.0) }
+    invariant found.all_distinct(pair => pair.0)
+
     if versions.value_at(moment) is some(place) { found.push((key, place)) }
   }
 
   found.sort_by(pair => pair.0)
+  prove found.all_distinct(pair => pair.0)
   found
 }
 
