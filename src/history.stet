@@ -14,15 +14,7 @@ pub type History {
   changed: Map<Int, Set<Text>> = Map(),
 }
   // Whatever is done, each earlier moment that remains reads exactly as it did.
-  claim every method {
-    every retained in @timeline.moments {
-      if retained.number <= (old self).timeline.latest() {
-        (old self).timeline.has(retained.number) and every key: Text {
-          value_in(@keys, key, retained.number) == value_in(old @keys, key, retained.number)
-        }
-      }
-    }
-  }
+  claim every method { @keeps_past_of(old self) }
 
 // A moment that was given up, and the records that nothing needs any more.
 pub data Discarded { number: Int, records: List<Place> }
@@ -36,6 +28,20 @@ pub fn History.new() -> History { History {} }
 
 fn value_in(keys: Map<Text, Versions>, key: Str, moment: Int) -> Place? {
   (try keys.get(key)).value_at(moment)
+}
+
+// Where a key's value is at a retained moment.
+pub spec fn History.value(self, key: Text, moment: Int) -> Place? { value_in(@keys, key, moment) }
+
+// No earlier moment has come back, and each one that remains reads as it did.
+pub spec fn History.keeps_past_of(self, earlier: History) -> Bool {
+  every retained in @timeline.moments {
+    if retained.number <= earlier.timeline.latest() {
+      earlier.timeline.has(retained.number) and every key: Text {
+        @value(key, retained.number) == earlier.value(key, retained.number)
+      }
+    }
+  }
 }
 
 // Returns where a key's value at this moment is, or none if it had no value then.
@@ -107,13 +113,23 @@ pub fn History.add(
     }
   }
 
+  claim @timeline.latest() == number and identical(@timeline.holds, old @timeline.holds)
+  claim every other: Int {
+    @timeline.has(other) == ((old self).timeline.has(other) or other == number)
+  }
+
   for key, entry in entries { @keys.get_or_insert(key, Versions.new()).add(number, entry) }
   @changed[number] = Set.of(entries.keys())
   @timeline.add(Retained { number, time, record, own_bytes: record.bytes })
   @weigh(@timeline.moments.size - 2)
 }
 
-pub fn History.hold(edit self, name: Str, hold: Hold) { @timeline.hold(name, hold) }
+pub fn History.hold(edit self, name: Str, hold: Hold) {
+  claim succeeds == (old self).timeline.has(hold.moment)
+
+  @timeline.hold(name, hold)
+}
+
 pub fn History.release(edit self, name: Str) { @timeline.release(name) }
 
 // Gives up moments, the cheapest first, until that has freed `wanted` bytes.
@@ -133,6 +149,14 @@ pub fn History.free(edit self, wanted: Int, span: Span) -> List<Discarded> fails
     result.sum(moment => moment.records.sum(record => record.bytes)) >= wanted
   }
 
+  // The moments that are gone are just those that it reports.
+  claim if succeeds {
+    every number: Int {
+      result.any(gone => gone.number == number)
+        == ((old self).timeline.has(number) and not @timeline.has(number))
+    }
+  }
+
   // A refusal costs no history, and nor does a write that fits already.
   claim if fails or wanted <= 0 { identical(self, old self) }
 
@@ -144,6 +168,10 @@ pub fn History.free(edit self, wanted: Int, span: Span) -> List<Discarded> fails
   var discards = List<Discarded>(), freed = 0
   while freed < wanted {
     invariant every retained in @timeline.moments { (old self).timeline.has(retained.number) }
+    invariant every number: Int {
+      discards.any(gone => gone.number == number)
+        == ((old self).timeline.has(number) and not @timeline.has(number))
+    }
 
     index = policy.cheapest(@timeline.moments, protected, span)
       else panic("less was freed than was counted")
@@ -196,6 +224,11 @@ fn History.discard(edit self, index: Int) -> Discarded {
     (old self).timeline.has(retained.number) and every key: Text {
       value_in(@keys, key, retained.number) == value_in(old @keys, key, retained.number)
     }
+  }
+
+  claim result.number == (old @timeline.moments)[index].number
+  claim every number: Int {
+    @timeline.has(number) == ((old self).timeline.has(number) and number != result.number)
   }
 
   around = @timeline.neighbors(index)

@@ -17,6 +17,21 @@ pub type Store {
   pub readonly history: History,
   began: Moment?,  // the time of the first write
 }
+  // Whatever is done, each earlier moment that remains has the records that it had.
+  claim every method { @history.keeps_past_of(old @history) }
+
+  // A pin or a snapshot lasts until it's ended by name, so the Timeline's claims keep its moment.
+  claim every method except [unpin, close_snapshot] {
+    every name, hold in old @history.timeline.holds { @hold_named(name) == hold }
+  }
+
+  // A refusal leaves the store as it was, both in memory and in its file. The snapshots'
+  // methods can't fail with an `io.Error`, so they have their own forms of this claim.
+  claim every method except [open_snapshot, close_snapshot] {
+    if fails and not fails io.Error(_) {
+      identical(self, old self) and io.File.write_at never called
+    }
+  }
 
 // Each key's new value, or none to delete it.
 pub type Changes = Map<Text, Text?>
@@ -63,12 +78,24 @@ pub fn open(folder: Path) -> Store {
 
 pub fn Store.latest(self) -> Int { @history.timeline.latest() }
 
+spec fn Store.hold_named(self, name: Str) -> Hold? { @history.timeline.holds.get(name) }
+
+// Since `earlier`, it has given up just these moments.
+spec fn Store.has_given_up(self, discarded: [Discarded], earlier: Store) -> Bool {
+  every number: Int {
+    discarded.any(gone => gone.number == number)
+      == (earlier.history.timeline.has(number) and not @history.timeline.has(number))
+  }
+}
+
 // Returns the moment that a pin or a snapshot holds.
 pub fn Store.moment_named(self, name: Str) -> Int {
   @history.timeline.holds.get(name)?.moment else fail NameProblem.unknown(name)
 }
 
 pub fn Store.get(self, key: Str, moment: Int) -> Text? {
+  claim (fails timeline.Unreadable) == not @history.timeline.has(moment)
+
   @read_value(key, try @history.read(key, moment))
 }
 
@@ -89,6 +116,18 @@ fn Store.read_value(self, key: Str, place: Place) -> Text {
 
 // Makes the changes as one new moment, after giving up older ones if that's needed.
 pub fn Store.write(edit self, changes: Changes, now: Moment) -> Outcome {
+  claim if succeeds { @has_given_up(result.discarded, old self) }
+
+  // A moment is only acknowledged once its records have been committed.
+  claim if succeeds and result.moment is some(written) {
+    written == (old self).latest() + 1 and written == @latest() and RecordFile.add returned _
+  }
+
+  claim if succeeds and result.moment is none { identical(self, old self) }
+
+  // The changes are one commit, so a crash can't leave only some of them.
+  claim RecordFile.add.calls.size <= 1
+
   number: Number = @latest() + 1
   span = @span_until(now)
   var keys = List<(Str, Bool)>(), records = List<Record>()
@@ -128,6 +167,13 @@ fn Store.is_current(self, key: Str, value: Text?) -> Bool {
 
 // Protects a moment until it's unpinned, and returns what was given up to make room for the pin.
 pub fn Store.pin(edit self, name: Str, moment: Int, now: Moment) -> List<Discarded> {
+  claim if succeeds {
+    @hold_named(name) is some(hold) and hold.moment == moment and hold.kind is :pin(_)
+  }
+
+  claim if succeeds { @has_given_up(result, old self) }
+
+  proof maps_go_by_entries()
   if @history.timeline.holds.get(name) is some(Hold { moment: pinned, kind: :pin(_) }) {
     if pinned == moment { return [] }
   }
@@ -140,12 +186,19 @@ pub fn Store.pin(edit self, name: Str, moment: Int, now: Moment) -> List<Discard
     fail e
   }
 
+  prove @history.timeline.has(moment)
   @history.release(name)
+  prove @history.timeline.has(moment)
   @history.hold(name, Hold { moment, kind: :pin(@file.add([record])[0]) })
   discarded
 }
 
 pub fn Store.unpin(edit self, name: Str) {
+  claim if succeeds { @hold_named(name) is none and RecordFile.remove returned _ }
+  claim every other, hold in old @history.timeline.holds {
+    @hold_named(other) == hold or (other == name and hold.kind is :pin(_))
+  }
+
   some(:pin(record)) =
     @history.timeline.holds.get(name)?.kind else fail NameProblem.no_such_pin(name)
   @file.remove([record])
@@ -154,11 +207,20 @@ pub fn Store.unpin(edit self, name: Str) {
 
 // Protects a moment until the snapshot or the store is closed. It takes no space of its own.
 pub fn Store.open_snapshot(edit self, name: Str, moment: Int) {
+  claim succeeds == ((old self).hold_named(name) is none and @history.timeline.has(moment))
+  claim if succeeds { @hold_named(name) == Hold { moment, kind: :snapshot } }
+  claim if fails { identical(self, old self) }
+
   if @history.timeline.holds.has(name) { fail NameProblem.taken(name) }
   @history.hold(name, Hold { moment, kind: :snapshot })
 }
 
 pub fn Store.close_snapshot(edit self, name: Str) {
+  claim if succeeds { @hold_named(name) is none } else { identical(self, old self) }
+  claim every other, hold in old @history.timeline.holds {
+    @hold_named(other) == hold or (other == name and hold.kind is :snapshot)
+  }
+
   if @history.timeline.holds.get(name)?.kind is not some(:snapshot) {
     fail NameProblem.no_such_snapshot(name)
   }
@@ -189,6 +251,10 @@ fn Store.make_room(
   span: Span,
   may_use_reserve: Bool,
 ) -> List<Discarded> {
+  claim if succeeds { @has_given_up(result, old self) }
+  claim identical(@history.timeline.holds, old @history.timeline.holds)
+  claim @latest() == (old self).latest()
+
   needed = records.sum(record => @file.cost(record))
   free = @file.free_bytes() - if may_use_reserve { 0 } else { @reserve() }
   discarded = thin(edit @history, needed, free, span)
