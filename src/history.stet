@@ -54,6 +54,11 @@ pub fn History.read(self, key: Str, moment: Int) -> Place? fails timeline.Unread
   value_in(@keys, key, moment)
 }
 
+// Returns whether the key has a value at the latest moment.
+pub fn History.has_value(self, key: Str) -> Bool {
+  value_in(@keys, key, @timeline.latest()) is not none
+}
+
 // Returns each key that had a value at this moment, in order, with where that value is.
 pub fn History.read_all(self, moment: Int) -> List<(Str, Place)> fails timeline.Unreadable {
   claim succeeds == @timeline.has(moment)

@@ -69,6 +69,10 @@ pub fn Loader.into_history(take self) -> History {
         fail Damaged { part: "a key has two versions at one moment" }
       }
 
+      if version.entry.is_deletion and not history.has_value(version.key) {
+        fail Damaged { part: "a deletion hides no value" }
+      }
+
       entries[version.key] = version.entry
       _ = versions.pop()
     }

@@ -37,6 +37,17 @@ test "records that don't make a history are refused" {
   expect load([moment(2), :pin("audit", 1)]) fails Damaged { .. }
 }
 
+test "a deletion is refused unless a value comes just before it" {
+  versions: List<Label> = each(
+    [deletion_of("a", 1), :value(2, "a")],
+    [:value(1, "a"), deletion_of("a", 2), deletion_of("a", 3)],
+  )
+
+  expect load([moment(1), moment(2), moment(3)] + versions) fails Damaged {
+    part: "a deletion hides no value",
+  }
+}
+
 test "a moment and a deletion each take one cell" (key: Text, time: Moment, began: Moment) {
   for label in [Label.moment(Int.max_value(), time, began), deletion_of(key, Int.max_value())] {
     expect Layout.new(min_budget).cells_for(label.record().encoded_size()) == 1

@@ -12,6 +12,11 @@ pub type Versions { pub readonly list: List<Version> = [] }
     every j in 0..i { @list[j].since < @list[i].since }
   }
 
+  // A deletion is only kept while it hides a value.
+  claim every i in 0..@list.size {
+    if @list[i].entry.is_deletion { i > 0 and not @list[i - 1].entry.is_deletion }
+  }
+
 // A moment, and the retained moments on each side of it. `before` is 0 if it's the oldest.
 pub data Neighbors { before: Int, moment: Int, after: Int }
 
@@ -34,6 +39,7 @@ pub fn Versions.value_at(self, moment: Int) -> Place? {
 
 pub fn Versions.add(edit self, since: Int, entry: Entry) {
   require @list.is_empty() or @list[@list.size - 1].since < since
+  require not entry.is_deletion or @value_at(since) is not none
 
   // The past reads as it did, and from `since` on the key reads as it was written.
   claim every moment: Int {
