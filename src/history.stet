@@ -1,13 +1,14 @@
 // The index of a store: which record each key has at each retained moment, and what giving up a
 // moment would free. It holds no values and does no I/O.
+import ./catalog { Catalog }
 import ./place { Place }
 import ./policy { Span }
 import ./timeline { Hold, Number, Retained, Timeline }
-import ./versions { Entry, Neighbors, Versions }
+import ./versions { Entry }
 
 pub type History {
   pub readonly timeline: Timeline = Timeline.new(),
-  keys: Map<Text, Versions> = Map(),
+  pub readonly catalog: Catalog = Catalog.new(),
 
   // For each retained moment, the keys that differ from the retained moment before it. It only says
   // where to look for versions to free, so no read depends on it.
@@ -26,19 +27,12 @@ pub data NoRoom { wanted: Int, available: Int }
 
 pub fn History.new() -> History { History {} }
 
-fn value_in(keys: Map<Text, Versions>, key: Str, moment: Int) -> Place? {
-  (try keys.get(key)).value_at(moment)
-}
-
-// Where a key's value is at a retained moment.
-pub spec fn History.value(self, key: Text, moment: Int) -> Place? { value_in(@keys, key, moment) }
-
 // No earlier moment has come back, and each one that remains reads as it did.
 pub spec fn History.keeps_past_of(self, earlier: History) -> Bool {
   every retained in @timeline.moments {
     if retained.number <= earlier.timeline.latest() {
       earlier.timeline.has(retained.number) and every key: Text {
-        @value(key, retained.number) == earlier.value(key, retained.number)
+        @catalog.value_at(key, retained.number) == earlier.catalog.value_at(key, retained.number)
       }
     }
   }
@@ -48,50 +42,24 @@ pub spec fn History.keeps_past_of(self, earlier: History) -> Bool {
 pub fn History.read(self, key: Str, moment: Int) -> Place? fails timeline.Unreadable {
   // A discarded moment is refused, and never answered from another moment's data.
   claim succeeds == @timeline.has(moment)
-  claim if succeeds { result == value_in(@keys, key, moment) }
+  claim if succeeds { result == @catalog.value_at(key, moment) }
 
   _ = @timeline.find(moment)
-  value_in(@keys, key, moment)
+  @catalog.value_at(key, moment)
 }
 
 // Returns whether the key has a value at the latest moment.
 pub fn History.has_value(self, key: Str) -> Bool {
-  value_in(@keys, key, @timeline.latest()) is not none
+  @catalog.value_at(key, @timeline.latest()) is not none
 }
 
 // Returns each key that had a value at this moment, in order, with where that value is.
 pub fn History.read_all(self, moment: Int) -> List<(Str, Place)> fails timeline.Unreadable {
   claim succeeds == @timeline.has(moment)
-
-  // It has just the records that `read` finds, with each key once and in order.
-  claim if succeeds {
-    every (key, place) in result { value_in(@keys, key, moment) == place }
-  }
-
-  claim if succeeds {
-    every key: Text {
-      if value_in(@keys, key, moment) is some(place) {
-        any pair in result { pair.0 == key and pair.1 == place }
-      }
-    }
-  }
-
-  claim if succeeds {
-    every i in 1..result.size { result[i - 1].0 < result[i].0 }
-  }
+  claim if succeeds { @catalog.is_listed_by(result, moment) }
 
   _ = @timeline.find(moment)
-  var found = List<(Str, Place)>()
-  for key, versions in @keys {
-    invariant every pair in found { not _rest.has(pair.0) }
-    invariant found.all_distinct(pair => pair.0)
-
-    if versions.value_at(moment) is some(place) { found.push((key, place)) }
-  }
-
-  found.sort_by(pair => pair.0)
-  prove found.all_distinct(pair => pair.0)
-  found
+  @catalog.values_at(moment)
 }
 
 // Adds the new latest moment. `record` is its own, and `entries` are what it changes. A deletion
@@ -106,15 +74,15 @@ pub fn History.add(
   // No earlier moment reads differently.
   claim every key: Text, moment: Int {
     if moment < number {
-      value_in(@keys, key, moment) == value_in(old @keys, key, moment)
+      @catalog.value_at(key, moment) == (old @catalog).value_at(key, moment)
     }
   }
 
   // The new moment reads what was written, and is otherwise like the one before it.
   claim every key: Text {
-    value_in(@keys, key, number) == match entries.get(key) {
+    @catalog.value_at(key, number) == match entries.get(key) {
       some(entry) => if entry.is_deletion { none } else { some(entry.place) }
-      none => value_in(old @keys, key, number)
+      none => (old @catalog).value_at(key, number)
     }
   }
 
@@ -123,7 +91,7 @@ pub fn History.add(
     @timeline.has(other) == ((old self).timeline.has(other) or other == number)
   }
 
-  for key, entry in entries { @keys.get_or_insert(key, Versions.new()).add(number, entry) }
+  @catalog.add(number, entries)
   @changed[number] = Set.of(entries.keys())
   @timeline.add(Retained { number, time, record, own_bytes: record.bytes })
   @weigh(@timeline.moments.size - 2)
@@ -142,7 +110,7 @@ pub fn History.free(edit self, wanted: Int, span: Span) -> List<Discarded> fails
   // Every moment that remains reads exactly as it did.
   claim every retained in @timeline.moments {
     (old self).timeline.has(retained.number) and every key: Text {
-      value_in(@keys, key, retained.number) == value_in(old @keys, key, retained.number)
+      @catalog.value_at(key, retained.number) == (old @catalog).value_at(key, retained.number)
     }
   }
 
@@ -198,7 +166,7 @@ fn History.freeable_bytes(self, protected: Set<Int>, enough: Int) -> Int {
   }
 
   kept = protected.keys().sorted()
-  for _, versions in @keys {
+  for _, versions in @catalog.keys {
     if bytes >= enough { return bytes }
     bytes += versions.bytes_unneeded_by(kept)
   }
@@ -216,7 +184,10 @@ fn History.weigh(edit self, index: Int) {
   // A key counts only if it changed both at this moment and at the next, so either set will do.
   own = @changed[around.moment]
   next = @changed[around.after]
-  for key in if own.size < next.size { own } else { next } { bytes += @keys[key].own_bytes(around) }
+  for key in if own.size < next.size { own } else { next } {
+    bytes += @catalog.keys[key].own_bytes(around)
+  }
+
   @timeline.set_own_bytes(index, bytes)
 }
 
@@ -227,7 +198,7 @@ fn History.discard(edit self, index: Int) -> Discarded {
 
   claim every retained in @timeline.moments {
     (old self).timeline.has(retained.number) and every key: Text {
-      value_in(@keys, key, retained.number) == value_in(old @keys, key, retained.number)
+      @catalog.value_at(key, retained.number) == (old @catalog).value_at(key, retained.number)
     }
   }
 
@@ -245,7 +216,7 @@ fn History.discard(edit self, index: Int) -> Discarded {
   var smaller = replace(edit @changed[around.after], Set())
   if smaller.size > larger.size { swap(edit smaller, edit larger) }
   for key in smaller {
-    released = discard_versions(edit @keys, key, around)
+    released = @catalog.discard(key, around)
     records.extend(released)
 
     // Two versions go only for a key that came and went between the neighbors.
@@ -256,16 +227,4 @@ fn History.discard(edit self, index: Int) -> Discarded {
   @weigh(index - 1)
   @weigh(index)
   Discarded { number: around.moment, records }
-}
-
-fn discard_versions(edit keys: Map<Text, Versions>, key: Str, around: Neighbors) -> List<Place> {
-  claim every other: Text, moment: Int {
-    if moment <= around.before or moment >= around.after {
-      value_in(keys, other, moment) == value_in(old keys, other, moment)
-    }
-  }
-
-  released = keys[key].discard(around)
-  if keys[key].list.is_empty() { _ = keys.swap_remove(key) }
-  released
 }

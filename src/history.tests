@@ -113,7 +113,7 @@ test "a key that no retained moment has is forgotten" {
   write(edit history, edit model, [:put(:a, 10)], Moment.epoch())
   write(edit history, edit model, [:delete(:a)], Moment.epoch())
   expect history.discard(0).bytes() == moment_bytes + 10 + deletion_bytes
-  expect history.keys.is_empty() and history.changed[2].is_empty()
+  expect history.catalog.keys.is_empty() and history.changed[2].is_empty()
 }
 
 // The moment to give up next, worked out from whole copies.
