@@ -2,9 +2,39 @@
 import ./place { Place }
 import ./versions { Entry, Neighbors, Versions }
 
-pub type Catalog { pub readonly keys: Map<Text, Versions> = Map() }
+pub type Catalog {
+  pub readonly keys: Map<Text, Versions> = Map(),
+  pub readonly deletion_bytes: Size,
+}
+  // Which of a key's deletions remains depends on the order in which moments are given up. What
+  // that frees can only be counted beforehand because they're all one size.
+  claim every _, versions in @keys { versions.deletions_take(@deletion_bytes) }
 
-pub fn Catalog.new() -> Catalog { Catalog {} }
+pub fn Catalog.new(deletion_bytes: Size) -> Catalog { Catalog { deletion_bytes } }
+
+pub spec fn Catalog.bytes(self) -> Int { @keys.entry_list().sum(entry => entry.value.bytes()) }
+
+// What it takes to store the differences between two moments.
+pub spec fn Catalog.bytes_between(self, earlier: Int, later: Int) -> Int {
+  @keys.entry_list().sum(entry => entry.value.bytes_between(earlier, later, @deletion_bytes))
+}
+
+// How much less it takes to store the keys without `around.moment`.
+pub spec fn Catalog.bytes_only_for(self, around: Neighbors) -> Int {
+  @bytes_between(around.before, around.moment)
+    + @bytes_between(around.moment, around.after)
+    - @bytes_between(around.before, around.after)
+}
+
+pub spec fn Catalog.count_between(self, key: Str, earlier: Int, later: Int) -> Int {
+  if @keys.get(key) is some(versions) { versions.count_between(earlier, later) } else { 0 }
+}
+
+pub spec fn Catalog.is_written_by(self, latest: Int) -> Bool {
+  every _, versions in @keys {
+    every version in versions.list { 1 <= version.since <= latest }
+  }
+}
 
 // Returns where a key's value at this moment is, or none if it had no value then.
 pub fn Catalog.value_at(self, key: Str, moment: Int) -> Place? {
@@ -39,21 +69,99 @@ pub fn Catalog.values_at(self, moment: Int) -> List<(Str, Place)> {
   found
 }
 
-pub fn Catalog.add(edit self, since: Int, entries: Map<Text, Entry>) {
-  // No earlier moment reads differently.
-  claim every key: Text, moment: Int {
-    if moment < since { @value_at(key, moment) == (old self).value_at(key, moment) }
+// Gives a key a new version.
+pub fn Catalog.add(edit self, key: Str, since: Int, entry: Entry) {
+  require not entry.is_deletion or entry.place.bytes == @deletion_bytes
+
+  claim @deletion_bytes == old @deletion_bytes
+  claim every other: Text, moment: Int {
+    @value_at(other, moment)
+      == if other != key or moment < since {
+        (old self).value_at(other, moment)
+      } else if entry.is_deletion {
+        none
+      } else {
+        some(entry.place)
+      }
   }
 
-  for key, entry in entries { @keys.get_or_insert(key, Versions.new()).add(since, entry) }
+  claim @bytes() == (old self).bytes() + entry.place.bytes
+  claim every earlier: Int, later: Int {
+    if earlier < since and later < since {
+      @bytes_between(earlier, later) == (old self).bytes_between(earlier, later)
+    }
+  }
+
+  claim if since >= 1 and (old self).is_written_by(since) { @is_written_by(since) }
+  claim every other: Text, earlier: Int, later: Int {
+    @count_between(other, earlier, later)
+      <= (old self).count_between(other, earlier, later)
+        + if other == key and earlier < since <= later { 1 } else { 0 }
+  }
+
+  @keys.get_or_insert(key, Versions.new()).add(since, entry)
+}
+
+// Returns how many bytes only `around.moment` needs. `candidates` has each key that changed both at
+// that moment and at the next.
+pub fn Catalog.own_bytes(self, around: Neighbors, candidates: Set<Text>) -> Int {
+  proved require every key, versions in @keys {
+    versions.has_no_waste(around)
+      and (candidates.has(key) or versions.count_between(around.before, around.after) <= 1)
+  }
+
+  claim result == @bytes_only_for(around)
+
+  var bytes = 0
+  for key in candidates {
+    invariant bytes
+      == @keys.entry_list().sum(entry => if candidates.has(entry.key) and not _rest.has(entry.key) {
+        entry.value.bytes_only_for(around, @deletion_bytes)
+      } else {
+        0
+      })
+
+    bytes += @keys[key].own_bytes(around)
+  }
+
+  proof adds_up_by_key(self, around)
+  bytes
+}
+
+proof fn adds_up_by_key(catalog: Catalog, around: Neighbors) {
+  claim catalog.bytes_only_for(around) == catalog.keys.entry_list()
+    .sum(entry => entry.value.bytes_only_for(around, catalog.deletion_bytes))
 }
 
 // Removes the versions of a key that only `around.moment` needs, and returns their places.
 pub fn Catalog.discard(edit self, key: Str, around: Neighbors) -> List<Place> {
+  proved require if @keys.get(key) is some(versions) { versions.has_no_waste(around) }
+
+  claim @deletion_bytes == old @deletion_bytes
   claim every other: Text, moment: Int {
-    if moment <= around.before or moment >= around.after {
+    if around.is_outside(moment) {
       @value_at(other, moment) == (old self).value_at(other, moment)
     }
+  }
+
+  claim every earlier: Int, later: Int {
+    if around.is_outside(earlier) and around.is_outside(later) {
+      @bytes_between(earlier, later) == (old self).bytes_between(earlier, later)
+    }
+  }
+
+  claim @bytes() == (old self).bytes() - result.sum(place => place.bytes)
+  claim @bytes_only_for(around)
+    == (old self).bytes_only_for(around) - result.sum(place => place.bytes)
+
+  claim every latest: Int {
+    if (old self).is_written_by(latest) { @is_written_by(latest) }
+  }
+
+  claim @count_between(key, around.before, around.after) <= if result.size == 2 { 0 } else { 1 }
+  claim every other: Text, earlier: Int, later: Int {
+    earlier > later
+      or @count_between(other, earlier, later) <= (old self).count_between(other, earlier, later)
   }
 
   released = @keys[key].discard(around)

@@ -8,7 +8,7 @@ import ./versions { Entry }
 
 pub type History {
   pub readonly timeline: Timeline = Timeline.new(),
-  pub readonly catalog: Catalog = Catalog.new(),
+  pub readonly catalog: Catalog,
 
   // For each retained moment, the keys that differ from the retained moment before it. It only says
   // where to look for versions to free, so no read depends on it.
@@ -25,7 +25,10 @@ pub fn Discarded.bytes(self) -> Int { @records.sum(record => record.bytes) }
 // Giving up every unprotected moment would free only `available` bytes of the `wanted`.
 pub data NoRoom { wanted: Int, available: Int }
 
-pub fn History.new() -> History { History {} }
+// Every deletion has to take `deletion_bytes`.
+pub fn History.new(deletion_bytes: Size) -> History {
+  History { catalog: Catalog.new(deletion_bytes) }
+}
 
 // No earlier moment has come back, and each one that remains reads as it did.
 pub spec fn History.keeps_past_of(self, earlier: History) -> Bool {
@@ -91,7 +94,7 @@ pub fn History.add(
     @timeline.has(other) == ((old self).timeline.has(other) or other == number)
   }
 
-  @catalog.add(number, entries)
+  for key, entry in entries { @catalog.add(key, number, entry) }
   @changed[number] = Set.of(entries.keys())
   @timeline.add(Retained { number, time, record, own_bytes: record.bytes })
   @weigh(@timeline.moments.size - 2)
@@ -179,16 +182,12 @@ fn History.weigh(edit self, index: Int) {
   if index < 0 or index >= @timeline.moments.size - 1 { return }
 
   around = @timeline.neighbors(index)
-  var bytes: Int = @timeline.moments[index].record.bytes
 
   // A key counts only if it changed both at this moment and at the next, so either set will do.
   own = @changed[around.moment]
   next = @changed[around.after]
-  for key in if own.size < next.size { own } else { next } {
-    bytes += @catalog.keys[key].own_bytes(around)
-  }
-
-  @timeline.set_own_bytes(index, bytes)
+  bytes = @catalog.own_bytes(around, if own.size < next.size { own } else { next })
+  @timeline.set_own_bytes(index, @timeline.moments[index].record.bytes + bytes)
 }
 
 // Gives up the moment at this index of the timeline.

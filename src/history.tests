@@ -91,7 +91,7 @@ test "discarding in any order frees just what was promised, and changes no other
   writes: Writes,
   choices: List<u8>,
 ) {
-  var history = History.new(), model = Model {}
+  var history = History.new(deletion_bytes), model = Model {}
   for changes in writes { write(edit history, edit model, changes, Moment.epoch()) }
   expect_alike(history, model)
 
@@ -109,7 +109,7 @@ test "discarding in any order frees just what was promised, and changes no other
 }
 
 test "a key that no retained moment has is forgotten" {
-  var history = History.new(), model = Model {}
+  var history = History.new(deletion_bytes), model = Model {}
   write(edit history, edit model, [:put(:a, 10)], Moment.epoch())
   write(edit history, edit model, [:delete(:a)], Moment.epoch())
   expect history.discard(0).bytes() == moment_bytes + 10 + deletion_bytes
@@ -134,7 +134,10 @@ type Wanted = Int where 0 <= it <= 150
 type Step = write(List<Change>, seconds_later: u8) | hold(Key) | release(Key) | free(Wanted)
 
 test "making room gives up the cheapest moments, or none if it can't succeed" (steps: List<Step>) {
-  var history = History.new(), model = Model {}, holds = Map<Text, Int>(), now = Moment.epoch()
+  var history = History.new(deletion_bytes)
+  var model = Model {}
+  var holds = Map<Text, Int>()
+  var now = Moment.epoch()
   write(edit history, edit model, [:put(:a, 20), :put(:b, 20)], now)
   for step in steps {
     latest = history.timeline.latest()
@@ -180,7 +183,7 @@ fn expect_to_free(edit history: History, edit model: Model, wanted: Int, held: [
 }
 
 test "a long, steady history is left dense near the present, and still reaches far back" {
-  var history = History.new(), model = Model {}
+  var history = History.new(deletion_bytes), model = Model {}
   for hour in 0..5000 {
     now = Moment.epoch() + 1h * hour
     if hour >= 40 { _ = history.free(1, Span { began: Moment.epoch(), now }) }

@@ -55,8 +55,14 @@ pub fn Loader.add(edit self, record: Place, encoded: [u8]) {
 
 // Replays the retained moments. A version that was written at a discarded moment belongs to the
 // next retained one.
-pub fn Loader.into_history(take self) -> History {
-  var versions = take @versions, moments = take @moments, history = History.new()
+pub fn Loader.into_history(take self, cell_bytes: Size) -> History {
+  if @deletions.any(deletion => deletion.record.bytes != cell_bytes) {
+    fail Damaged { part: "a deletion takes more than a cell" }
+  }
+
+  var versions = take @versions
+  var moments = take @moments
+  var history = History.new(deletion_bytes: cell_bytes)
   versions.append(name_deletions(@deletions, versions))
   versions.sort_by_int(version => -version.since)
   moments.sort_by_int(moment => moment.number)

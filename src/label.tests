@@ -10,7 +10,7 @@ fn moment(number: Number) -> Label { :moment(number, Moment.from_seconds(number)
 fn load(labels: [Label]) -> History {
   var loader = Loader.new()
   for cell, label in labels { loader.add(place(cell), label.record().label) }
-  loader.into_history()
+  loader.into_history(cell_bytes: 64)
 }
 
 test "records in any order give the history back" {
@@ -45,6 +45,18 @@ test "a deletion is refused unless a value comes just before it" {
 
   expect load([moment(1), moment(2), moment(3)] + versions) fails Damaged {
     part: "a deletion hides no value",
+  }
+}
+
+test "a deletion that takes two cells is refused" {
+  var loader = Loader.new()
+  for cell, label in [moment(1), moment(2), :value(1, "a")] {
+    loader.add(place(cell), label.record().label)
+  }
+
+  loader.add(Place { ..place(3), bytes: 128 }, deletion_of("a", 2).record().label)
+  expect loader.into_history(cell_bytes: 64) fails Damaged {
+    part: "a deletion takes more than a cell",
   }
 }
 

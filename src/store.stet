@@ -73,7 +73,8 @@ pub fn open(folder: Path) -> Store {
   var loader = Loader.new()
   file = record_file.open(file_in(folder), (place, encoded) => loader.add(place, encoded))
   began = loader.began
-  Store { _lock: lock, file, history: loader.into_history(), began }
+  loaded = loader.into_history(file.layout.cell_bytes)
+  Store { _lock: lock, file, history: loaded, began }
 }
 
 pub fn Store.latest(self) -> Int { @history.timeline.latest() }

@@ -20,6 +20,11 @@ pub type Versions { pub readonly list: List<Version> = [] }
 // A moment, and the retained moments on each side of it. `before` is 0 if it's the oldest.
 pub data Neighbors { before: Int, moment: Int, after: Int }
 
+// True of both neighbors, and of all the moments beyond them.
+pub spec fn Neighbors.is_outside(self, moment: Int) -> Bool {
+  moment <= @before or moment >= @after
+}
+
 pub fn Versions.new() -> Versions { Versions {} }
 
 // Returns how many versions had been written by this moment.
@@ -37,6 +42,46 @@ pub fn Versions.value_at(self, moment: Int) -> Place? {
   @list[count - 1].entry.place
 }
 
+pub spec fn Versions.bytes(self) -> Int { @list.sum(version => version.entry.place.bytes) }
+
+// How many versions were written after one moment, up to and including another.
+pub spec fn Versions.count_between(self, earlier: Int, later: Int) -> Int {
+  @count_at(later) - @count_at(earlier)
+}
+
+pub spec fn Versions.deletions_take(self, bytes: Int) -> Bool {
+  every version in @list {
+    not version.entry.is_deletion or version.entry.place.bytes == bytes
+  }
+}
+
+// The version that gives the key its value at this moment.
+spec fn Versions.seen_at(self, moment: Int) -> Version? {
+  count = @count_at(moment)
+  if count == 0 or @list[count - 1].entry.is_deletion { none } else { @list[count - 1] }
+}
+
+// What it takes to store the key at one moment, given an earlier one: nothing if they see the same,
+// and otherwise the later value or a deletion. It depends only on what those two moments read.
+pub spec fn Versions.bytes_between(self, earlier: Int, later: Int, deletion_bytes: Int) -> Int {
+  if @seen_at(earlier) == @seen_at(later) { return 0 }
+  if @seen_at(later) is some(version) { version.entry.place.bytes } else { deletion_bytes }
+}
+
+// How much less it takes to store the key without `around.moment`.
+pub spec fn Versions.bytes_only_for(self, around: Neighbors, deletion_bytes: Int) -> Int {
+  @bytes_between(around.before, around.moment, deletion_bytes)
+    + @bytes_between(around.moment, around.after, deletion_bytes)
+    - @bytes_between(around.before, around.after, deletion_bytes)
+}
+
+// True if every version that was written between the neighbors is seen by one of the three moments.
+pub spec fn Versions.has_no_waste(self, around: Neighbors) -> Bool {
+  around.before < around.moment < around.after
+    and @count_between(around.before, around.moment) <= 1
+    and @count_between(around.moment, around.after) <= 1
+}
+
 pub fn Versions.add(edit self, since: Int, entry: Entry) {
   require @list.is_empty() or @list[@list.size - 1].since < since
   require not entry.is_deletion or @value_at(since) is not none
@@ -50,6 +95,15 @@ pub fn Versions.add(edit self, since: Int, entry: Entry) {
     } else {
       @value_at(moment) == entry.place
     }
+  }
+
+  claim @list == old @list + [Version { since, entry }]
+  claim every moment: Int {
+    @count_at(moment) == (old self).count_at(moment) + if moment < since { 0 } else { 1 }
+  }
+
+  claim every moment: Int {
+    moment >= since or @seen_at(moment) == (old self).seen_at(moment)
   }
 
   @list.push(Version { since, entry })
@@ -71,6 +125,10 @@ fn Versions.needed_only_by(self, around: Neighbors) -> (Int, Int) {
 
 // Returns how many bytes `discard` would release.
 pub fn Versions.own_bytes(self, around: Neighbors) -> Int {
+  claim every size: Size {
+    if @has_no_waste(around) and @deletions_take(size) { result == @bytes_only_for(around, size) }
+  }
+
   (start, end) = @needed_only_by(around)
   @list[start..end].sum(version => version.entry.place.bytes)
 }
@@ -79,9 +137,28 @@ pub fn Versions.own_bytes(self, around: Neighbors) -> Int {
 pub fn Versions.discard(edit self, around: Neighbors) -> List<Place> {
   // Both neighbors, and all the moments beyond them, read as they did.
   claim every moment: Int {
-    if moment <= around.before or moment >= around.after {
+    if around.is_outside(moment) {
       @value_at(moment) == (old self).value_at(moment)
+        and @seen_at(moment) == (old self).seen_at(moment)
     }
+  }
+
+  claim @bytes() == (old self).bytes() - result.sum(place => place.bytes)
+  claim every size: Size {
+    if (old self).has_no_waste(around) and (old self).deletions_take(size) {
+      result.sum(place => place.bytes) == (old self).bytes_only_for(around, size)
+        and @bytes_only_for(around, size) == 0
+    }
+  }
+
+  // At most one version is left between the neighbors, and none is added anywhere.
+  claim if (old self).has_no_waste(around) {
+    @count_between(around.before, around.after) <= if result.size == 2 { 0 } else { 1 }
+  }
+
+  claim every version in @list { (old @list).has(version) }
+  claim every earlier: Int, later: Int {
+    earlier > later or @count_between(earlier, later) <= (old self).count_between(earlier, later)
   }
 
   (start, end) = @needed_only_by(around)
