@@ -30,6 +30,14 @@ pub spec fn Catalog.count_between(self, key: Str, earlier: Int, later: Int) -> I
   if @keys.get(key) is some(versions) { versions.count_between(earlier, later) } else { 0 }
 }
 
+// True if every version that was written between the neighbors is seen by one of the three moments.
+pub spec fn Catalog.has_no_waste(self, around: Neighbors) -> Bool {
+  around.before < around.moment < around.after and every key: Text {
+    @count_between(key, around.before, around.moment) <= 1
+      and @count_between(key, around.moment, around.after) <= 1
+  }
+}
+
 pub spec fn Catalog.is_written_by(self, latest: Int) -> Bool {
   every _, versions in @keys {
     every version in versions.list { 1 <= version.since <= latest }
@@ -69,30 +77,72 @@ pub fn Catalog.values_at(self, moment: Int) -> List<(Str, Place)> {
   found
 }
 
-// Gives a key a new version.
-pub fn Catalog.add(edit self, key: Str, since: Int, entry: Entry) {
+// Gives each of these keys a new version.
+pub fn Catalog.add_all(edit self, since: Int, entries: Map<Text, Entry>) {
+  claim every key: Text, moment: Int {
+    @value_at(key, moment)
+      == if moment >= since and entries.get(key) is some(entry) {
+        entry.value()
+      } else {
+        (old self).value_at(key, moment)
+      }
+  }
+
+  claim @has_grown_from(old self, since)
+  claim every key: Text, earlier: Int, later: Int {
+    @count_between(key, earlier, later)
+      <= (old self).count_between(key, earlier, later)
+        + if entries.has(key) and earlier < since <= later { 1 } else { 0 }
+  }
+
+  for key, entry in entries {
+    invariant every other: Text, moment: Int {
+      @value_at(other, moment)
+        == if moment >= since and not _rest.has(other) and entries.get(other) is some(done) {
+          done.value()
+        } else {
+          (old self).value_at(other, moment)
+        }
+    }
+
+    invariant @has_grown_from(old self, since)
+    invariant every other: Text, earlier: Int, later: Int {
+      @count_between(other, earlier, later)
+        <= (old self).count_between(other, earlier, later)
+          + if entries.has(other) and not _rest.has(other) and earlier < since <= later {
+            1
+          } else {
+            0
+          }
+    }
+
+    @add(key, since, entry)
+  }
+}
+
+// True of a catalog that differs from `was` only by versions that were written at `since`.
+pub spec fn Catalog.has_grown_from(self, was: Catalog, since: Int) -> Bool {
+  (if since >= 1 and was.is_written_by(since) { @is_written_by(since) })
+    and every earlier: Int, later: Int {
+      if earlier < since and later < since {
+        @bytes_between(earlier, later) == was.bytes_between(earlier, later)
+      }
+    }
+}
+
+fn Catalog.add(edit self, key: Str, since: Int, entry: Entry) {
   require not entry.is_deletion or entry.place.bytes == @deletion_bytes
 
-  claim @deletion_bytes == old @deletion_bytes
   claim every other: Text, moment: Int {
     @value_at(other, moment)
       == if other != key or moment < since {
         (old self).value_at(other, moment)
-      } else if entry.is_deletion {
-        none
       } else {
-        some(entry.place)
+        entry.value()
       }
   }
 
-  claim @bytes() == (old self).bytes() + entry.place.bytes
-  claim every earlier: Int, later: Int {
-    if earlier < since and later < since {
-      @bytes_between(earlier, later) == (old self).bytes_between(earlier, later)
-    }
-  }
-
-  claim if since >= 1 and (old self).is_written_by(since) { @is_written_by(since) }
+  claim @has_grown_from(old self, since)
   claim every other: Text, earlier: Int, later: Int {
     @count_between(other, earlier, later)
       <= (old self).count_between(other, earlier, later)
@@ -105,9 +155,11 @@ pub fn Catalog.add(edit self, key: Str, since: Int, entry: Entry) {
 // Returns how many bytes only `around.moment` needs. `candidates` has each key that changed both at
 // that moment and at the next.
 pub fn Catalog.own_bytes(self, around: Neighbors, candidates: Set<Text>) -> Int {
-  proved require every key, versions in @keys {
-    versions.has_no_waste(around)
-      and (candidates.has(key) or versions.count_between(around.before, around.after) <= 1)
+  proved require @has_no_waste(around)
+  proved require every key: Text {
+    candidates.has(key)
+      or @count_between(key, around.before, around.moment) == 0
+      or @count_between(key, around.moment, around.after) == 0
   }
 
   claim result == @bytes_only_for(around)
@@ -133,37 +185,50 @@ proof fn adds_up_by_key(catalog: Catalog, around: Neighbors) {
     .sum(entry => entry.value.bytes_only_for(around, catalog.deletion_bytes))
 }
 
+// A moment needs nothing of its own once each key changes at most once between its neighbors.
+pub proof fn nothing_only_for(catalog: Catalog, around: Neighbors) {
+  require around.before < around.moment < around.after
+  require every key: Text { catalog.count_between(key, around.before, around.after) <= 1 }
+  claim catalog.bytes_only_for(around) == 0
+
+  adds_up_by_key(catalog, around)
+  prove every key, versions in catalog.keys {
+    catalog.count_between(key, around.before, around.after) <= 1
+      and versions.bytes_only_for(around, catalog.deletion_bytes) == 0
+  }
+}
+
+// True if it has gained no version since `was`, and has lost none that's seen outside `around`.
+pub spec fn Catalog.is_thinned_from(self, was: Catalog, around: Neighbors) -> Bool {
+  @deletion_bytes == was.deletion_bytes
+    and (every key: Text, moment: Int {
+      if around.is_outside(moment) { @value_at(key, moment) == was.value_at(key, moment) }
+    })
+    and (every earlier: Int, later: Int {
+      if around.is_outside(earlier) and around.is_outside(later) {
+        @bytes_between(earlier, later) == was.bytes_between(earlier, later)
+      }
+    })
+    and (every latest: Int {
+      if was.is_written_by(latest) { @is_written_by(latest) }
+    })
+    and (every key: Text, earlier: Int, later: Int {
+      earlier > later
+        or @count_between(key, earlier, later) <= was.count_between(key, earlier, later)
+    })
+}
+
 // Removes the versions of a key that only `around.moment` needs, and returns their places.
 pub fn Catalog.discard(edit self, key: Str, around: Neighbors) -> List<Place> {
-  proved require if @keys.get(key) is some(versions) { versions.has_no_waste(around) }
+  proved require @has_no_waste(around)
 
-  claim @deletion_bytes == old @deletion_bytes
-  claim every other: Text, moment: Int {
-    if around.is_outside(moment) {
-      @value_at(other, moment) == (old self).value_at(other, moment)
-    }
-  }
-
-  claim every earlier: Int, later: Int {
-    if around.is_outside(earlier) and around.is_outside(later) {
-      @bytes_between(earlier, later) == (old self).bytes_between(earlier, later)
-    }
-  }
-
+  claim @is_thinned_from(old self, around)
   claim @bytes() == (old self).bytes() - result.sum(place => place.bytes)
   claim @bytes_only_for(around)
     == (old self).bytes_only_for(around) - result.sum(place => place.bytes)
-
-  claim every latest: Int {
-    if (old self).is_written_by(latest) { @is_written_by(latest) }
-  }
-
   claim @count_between(key, around.before, around.after) <= if result.size == 2 { 0 } else { 1 }
-  claim every other: Text, earlier: Int, later: Int {
-    earlier > later
-      or @count_between(other, earlier, later) <= (old self).count_between(other, earlier, later)
-  }
 
+  prove (old self).count_between(key, around.before, around.moment) <= 1
   released = @keys[key].discard(around)
   if @keys[key].list.is_empty() { _ = @keys.swap_remove(key) }
   released

@@ -6,21 +6,35 @@ import ./policy { Span }
 import ./timeline { Hold, Number, Retained, Timeline }
 import ./versions { Entry }
 
+// For each retained moment, the keys that differ from the retained moment before it. It only says
+// where to look for versions to free, so no read depends on it.
+type Changed = Map<Int, Set<Text>>
+
 pub type History {
   pub readonly timeline: Timeline = Timeline.new(),
   pub readonly catalog: Catalog,
-
-  // For each retained moment, the keys that differ from the retained moment before it. It only says
-  // where to look for versions to free, so no read depends on it.
-  changed: Map<Int, Set<Text>> = Map(),
+  changed: Changed = Map(),
 }
+  // No version is stored unless a retained moment sees it.
+  claim @catalog.is_written_by(@timeline.latest())
+  claim lists_every_version(@changed, @timeline, @catalog)
+
+  // What each moment is said to free is never out of date.
+  claim every i in 0..@timeline.moments.size - 1 { is_weighed(@timeline, @catalog, i) }
+
   // Whatever is done, each earlier moment that remains reads exactly as it did.
   claim every method { @keeps_past_of(old self) }
 
 // A moment that was given up, and the records that nothing needs any more.
 pub data Discarded { number: Int, records: List<Place> }
 
-pub fn Discarded.bytes(self) -> Int { @records.sum(record => record.bytes) }
+pub spec fn Discarded.total(self) -> Int { @records.sum(record => record.bytes) }
+
+pub fn Discarded.bytes(self) -> Int {
+  claim result == @total()
+
+  @records.sum(record => record.bytes)
+}
 
 // Giving up every unprotected moment would free only `available` bytes of the `wanted`.
 pub data NoRoom { wanted: Int, available: Int }
@@ -28,6 +42,28 @@ pub data NoRoom { wanted: Int, available: Int }
 // Every deletion has to take `deletion_bytes`.
 pub fn History.new(deletion_bytes: Size) -> History {
   History { catalog: Catalog.new(deletion_bytes) }
+}
+
+// Between two retained moments, a key has a new version only if it's listed, and then just one.
+spec fn lists_every_version(changed: Changed, timeline: Timeline, catalog: Catalog) -> Bool {
+  every i, retained in timeline.moments {
+    every key: Text {
+      catalog.count_between(key, timeline.number_before(i), retained.number)
+        <= if changed.get(retained.number) is some(keys) and keys.has(key) { 1 } else { 0 }
+    }
+  }
+}
+
+spec fn is_weighed(timeline: Timeline, catalog: Catalog, index: Int) -> Bool {
+  require 0 <= index < timeline.moments.size - 1
+
+  retained = timeline.moments[index]
+  retained.own_bytes == retained.record.bytes + catalog.bytes_only_for(timeline.neighbors(index))
+}
+
+// What the records of all its moments and versions take.
+pub spec fn History.bytes(self) -> Int {
+  @timeline.moments.sum(retained => retained.record.bytes) + @catalog.bytes()
 }
 
 // No earlier moment has come back, and each one that remains reads as it did.
@@ -74,6 +110,8 @@ pub fn History.add(
   record: Place,
   entries: Map<Text, Entry>,
 ) {
+  require number > @timeline.latest()
+
   // No earlier moment reads differently.
   claim every key: Text, moment: Int {
     if moment < number {
@@ -94,10 +132,12 @@ pub fn History.add(
     @timeline.has(other) == ((old self).timeline.has(other) or other == number)
   }
 
-  for key, entry in entries { @catalog.add(key, number, entry) }
+  prove every key: Text { @catalog.count_between(key, @timeline.latest(), number) == 0 }
+  @catalog.add_all(number, entries)
   @changed[number] = Set.of(entries.keys())
+  prove every key: Text { @changed[number].has(key) == entries.has(key) }
   @timeline.add(Retained { number, time, record, own_bytes: record.bytes })
-  @weigh(@timeline.moments.size - 2)
+  weigh(edit @timeline, @catalog, @changed, @timeline.moments.size - 2)
 }
 
 pub fn History.hold(edit self, name: Str, hold: Hold) {
@@ -178,16 +218,26 @@ fn History.freeable_bytes(self, protected: Set<Int>, enough: Int) -> Int {
 }
 
 // Works out again what only the moment at this index needs, if it's one that has a successor.
-fn History.weigh(edit self, index: Int) {
-  if index < 0 or index >= @timeline.moments.size - 1 { return }
+fn weigh(edit timeline: Timeline, catalog: Catalog, changed: Changed, index: Int) {
+  proved require lists_every_version(changed, timeline, catalog)
 
-  around = @timeline.neighbors(index)
+  claim identical(timeline.holds, old timeline.holds)
+    and timeline.moments.size == old timeline.moments.size
+  claim every i, retained in timeline.moments {
+    retained == Retained { ..(old timeline.moments)[i], own_bytes: retained.own_bytes }
+      and (i == index or retained.own_bytes == (old timeline.moments)[i].own_bytes)
+  }
+
+  claim if 0 <= index < timeline.moments.size - 1 { is_weighed(timeline, catalog, index) }
+
+  if index < 0 or index >= timeline.moments.size - 1 { return }
 
   // A key counts only if it changed both at this moment and at the next, so either set will do.
-  own = @changed[around.moment]
-  next = @changed[around.after]
-  bytes = @catalog.own_bytes(around, if own.size < next.size { own } else { next })
-  @timeline.set_own_bytes(index, @timeline.moments[index].record.bytes + bytes)
+  around = timeline.neighbors(index)
+  own = changed[around.moment]
+  next = changed[around.after]
+  bytes = catalog.own_bytes(around, if own.size < next.size { own } else { next })
+  timeline.set_own_bytes(index, timeline.moments[index].record.bytes + bytes)
 }
 
 // Gives up the moment at this index of the timeline.
@@ -202,6 +252,8 @@ fn History.discard(edit self, index: Int) -> Discarded {
   }
 
   claim result.number == (old @timeline.moments)[index].number
+  claim result.total() == (old @timeline.moments)[index].own_bytes
+  claim @bytes() == (old self).bytes() - result.total()
   claim every number: Int {
     @timeline.has(number) == ((old self).timeline.has(number) and number != result.number)
   }
@@ -215,6 +267,17 @@ fn History.discard(edit self, index: Int) -> Discarded {
   var smaller = replace(edit @changed[around.after], Set())
   if smaller.size > larger.size { swap(edit smaller, edit larger) }
   for key in smaller {
+    spec freed = records.sum(record => record.bytes) - (old @timeline.moments)[index].record.bytes
+
+    invariant @catalog.bytes() == (old @catalog).bytes() - freed
+    invariant @catalog.bytes_only_for(around) == (old @catalog).bytes_only_for(around) - freed
+    invariant @catalog.is_thinned_from(old @catalog, around)
+    invariant every other: Text {
+      _rest.has(other)
+        or @catalog.count_between(other, around.before, around.after)
+          <= if larger.has(other) { 1 } else { 0 }
+    }
+
     released = @catalog.discard(key, around)
     records.extend(released)
 
@@ -222,8 +285,9 @@ fn History.discard(edit self, index: Int) -> Discarded {
     if released.size == 2 { _ = larger.swap_remove(key) } else { larger.add(key) }
   }
 
+  proof catalog.nothing_only_for(@catalog, around)
   @changed[around.after] = larger
-  @weigh(index - 1)
-  @weigh(index)
+  weigh(edit @timeline, @catalog, @changed, index - 1)
+  weigh(edit @timeline, @catalog, @changed, index)
   Discarded { number: around.moment, records }
 }

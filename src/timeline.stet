@@ -70,11 +70,18 @@ pub fn Timeline.find(self, number: Int) -> Int fails Unreadable {
   fail Unreadable.discarded(before, @moments[index].number)
 }
 
+// Returns the number of the retained moment before this index, or 0 if there's none.
+pub fn Timeline.number_before(self, index: Int) -> Int {
+  require 0 <= index <= @moments.size
+
+  if index == 0 { 0 } else { @moments[index - 1].number }
+}
+
 pub fn Timeline.neighbors(self, index: Int) -> Neighbors {
   require 0 <= index < @moments.size - 1
 
   Neighbors {
-    before: if index == 0 { 0 } else { @moments[index - 1].number },
+    before: @number_before(index),
     moment: @moments[index].number,
     after: @moments[index + 1].number,
   }

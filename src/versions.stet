@@ -4,6 +4,10 @@ import ./place { Place }
 // A record that gives a key a value, or says that the key was deleted.
 pub data Entry { place: Place, is_deletion: Bool = false }
 
+pub spec fn Entry.value(self) -> Place? {
+  if @is_deletion { none } else { @place }
+}
+
 // An entry is in force from the moment `since` until the key's next version.
 pub data Version { since: Int, entry: Entry }
 
