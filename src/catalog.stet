@@ -1,6 +1,10 @@
 // The stored versions of every key. It doesn't know which moments are retained.
+part proofs/catalog
+
 import ./place { Place }
-import ./versions { Entry, Neighbors, Versions }
+import ./versions {
+  Entry, Neighbors, Versions, all_are_needed, are_in_order, no_more_is_needed, number_before,
+}
 
 pub type Catalog {
   pub readonly keys: Map<Text, Versions> = Map(),
@@ -180,24 +184,6 @@ pub fn Catalog.own_bytes(self, around: Neighbors, candidates: Set<Text>) -> Int 
   bytes
 }
 
-proof fn adds_up_by_key(catalog: Catalog, around: Neighbors) {
-  claim catalog.bytes_only_for(around) == catalog.keys.entry_list()
-    .sum(entry => entry.value.bytes_only_for(around, catalog.deletion_bytes))
-}
-
-// A moment needs nothing of its own once each key changes at most once between its neighbors.
-pub proof fn nothing_only_for(catalog: Catalog, around: Neighbors) {
-  require around.before < around.moment < around.after
-  require every key: Text { catalog.count_between(key, around.before, around.after) <= 1 }
-  claim catalog.bytes_only_for(around) == 0
-
-  adds_up_by_key(catalog, around)
-  prove every key, versions in catalog.keys {
-    catalog.count_between(key, around.before, around.after) <= 1
-      and versions.bytes_only_for(around, catalog.deletion_bytes) == 0
-  }
-}
-
 // True if it has gained no version since `was`, and has lost none that's seen outside `around`.
 pub spec fn Catalog.is_thinned_from(self, was: Catalog, around: Neighbors) -> Bool {
   @deletion_bytes == was.deletion_bytes
@@ -232,4 +218,36 @@ pub fn Catalog.discard(edit self, key: Str, around: Neighbors) -> List<Place> {
   released = @keys[key].discard(around)
   if @keys[key].list.is_empty() { _ = @keys.swap_remove(key) }
   released
+}
+
+// What it takes to store every key at just the first `count` of these moments.
+pub spec fn Catalog.bytes_to_store(self, kept: [Int], count: Int) -> Int {
+  require are_in_order(kept), 0 <= count <= kept.size
+
+  if count == 0 { return 0 }
+  @bytes_to_store(kept, count - 1) + @bytes_between(number_before(kept, count - 1), kept[count - 1])
+}
+
+// Returns how many bytes would be released if just these moments remained. It stops counting once
+// it has reached `enough`, which is usually long before it has seen every key.
+pub fn Catalog.bytes_unneeded_by(self, kept: [Int], enough: Int) -> Int {
+  proved require are_in_order(kept), @is_written_by(Int.max_value())
+
+  spec unneeded = @bytes() - @bytes_to_store(kept, kept.size)
+  claim result == unneeded or enough <= result <= unneeded
+
+  proof stores_by_key(self, kept, kept.size)
+  proof no_more_than_stored(self, kept)
+  var bytes = 0
+  for _, versions in @keys {
+    invariant unneeded
+      == bytes + _rest.entry_list().sum(
+        entry => entry.value.bytes() - entry.value.bytes_to_store(kept, kept.size, @deletion_bytes)
+      )
+
+    if bytes >= enough { return bytes }
+    bytes += versions.bytes_unneeded_by(kept)
+  }
+
+  bytes
 }

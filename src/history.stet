@@ -1,10 +1,12 @@
 // The index of a store: which record each key has at each retained moment, and what giving up a
 // moment would free. It holds no values and does no I/O.
+part proofs/history
+
 import ./catalog { Catalog }
 import ./place { Place }
 import ./policy { Span }
 import ./timeline { Hold, Number, Retained, Timeline }
-import ./versions { Entry }
+import ./versions { Entry, number_before }
 
 // For each retained moment, the keys that differ from the retained moment before it. It only says
 // where to look for versions to free, so no read depends on it.
@@ -64,6 +66,23 @@ spec fn is_weighed(timeline: Timeline, catalog: Catalog, index: Int) -> Bool {
 // What the records of all its moments and versions take.
 pub spec fn History.bytes(self) -> Int {
   @timeline.moments.sum(retained => retained.record.bytes) + @catalog.bytes()
+}
+
+// What it would take to store only the protected moments: a record for each, and for each
+// difference from the one before it.
+pub spec fn History.protected_bytes(self) -> Int {
+  kept = @timeline.protected_numbers()
+  @timeline.protected_records().sum(pair => pair.1.bytes) + @catalog.bytes_to_store(kept, kept.size)
+}
+
+// What giving up every unprotected moment would free.
+pub spec fn History.spare_bytes(self) -> Int { @bytes() - @protected_bytes() }
+
+// True if it has this moment, and says that giving it up would free just those bytes.
+pub spec fn History.lists(self, discarded: Discarded) -> Bool {
+  any retained in @timeline.moments {
+    retained.number == discarded.number and retained.own_bytes == discarded.total()
+  }
 }
 
 // No earlier moment has come back, and each one that remains reads as it did.
@@ -161,9 +180,7 @@ pub fn History.free(edit self, wanted: Int, span: Span) -> List<Discarded> fails
   claim identical(@timeline.holds, old @timeline.holds)
   claim @timeline.latest() == (old self).timeline.latest()
 
-  claim if succeeds {
-    result.sum(moment => moment.records.sum(record => record.bytes)) >= wanted
-  }
+  claim if succeeds { result.sum(gone => gone.total()) >= wanted }
 
   // The moments that are gone are just those that it reports.
   claim if succeeds {
@@ -172,6 +189,23 @@ pub fn History.free(edit self, wanted: Int, span: Span) -> List<Discarded> fails
         == ((old self).timeline.has(number) and not @timeline.has(number))
     }
   }
+
+  // It's refused only if giving up every unprotected moment wouldn't do, and says what that would
+  // free.
+  claim fails == (wanted > 0 and wanted > (old self).spare_bytes())
+  claim if fails NoRoom(no_room) { no_room.available == @spare_bytes() }
+
+  // The bytes that it reports are the bytes that are gone, and it stops as soon as they're enough.
+  claim if succeeds {
+    @bytes() == (old self).bytes() - result.sum(gone => gone.total())
+  }
+
+  claim if succeeds and result.last() is some(final) {
+    result.sum(gone => gone.total()) - final.total() < wanted
+  }
+
+  // The first to go frees what it was listed with. Its neighbors are then weighed again.
+  claim if succeeds and result.first() is some(first) { (old self).lists(first) }
 
   // A refusal costs no history, and nor does a write that fits already.
   claim if fails or wanted <= 0 { identical(self, old self) }
@@ -189,8 +223,26 @@ pub fn History.free(edit self, wanted: Int, span: Span) -> List<Discarded> fails
         == ((old self).timeline.has(number) and not @timeline.has(number))
     }
 
-    index = policy.cheapest(@timeline.moments, protected, span)
-      else panic("less was freed than was counted")
+    invariant if discards.first() is some(first) {
+      (old self).lists(first)
+    } else {
+      identical(self, old self)
+    }
+
+    invariant @protected_bytes() == (old self).protected_bytes()
+    invariant @bytes() == (old self).bytes() - freed and freed == discards.sum(gone => gone.total())
+    invariant if discards.last() is some(final) { freed - final.total() < wanted }
+    invariant identical(@timeline.holds, old @timeline.holds)
+      and @timeline.latest() == (old self).timeline.latest()
+
+    cheapest = policy.cheapest(@timeline.moments, protected, span)
+
+    // The discards never run out before they've freed what was counted.
+    prove cheapest is not none by {
+      if cheapest is none { nothing_is_wasted(self) }
+    }
+
+    index = cheapest else never
     discarded = @discard(index)
     freed += discarded.bytes()
     discards.push(discarded)
@@ -202,19 +254,35 @@ pub fn History.free(edit self, wanted: Int, span: Span) -> List<Discarded> fails
 // Returns how many bytes giving up every unprotected moment would free. It stops counting once it
 // has reached `enough`, which is usually long before it has seen every key.
 fn History.freeable_bytes(self, protected: Set<Int>, enough: Int) -> Int {
-  var bytes = 0
-  for retained in @timeline.moments {
+  proved require every number: Int { protected.has(number) == @timeline.is_protected(number) }
+
+  claim result == @spare_bytes() or enough <= result <= @spare_bytes()
+
+  spec numbers = @timeline.protected_numbers()
+  proof catalog.no_more_than_stored(@catalog, numbers)
+  spec of_moments =
+    @timeline.records().sum(pair => if @timeline.is_protected(pair.0) { 0 } else { pair.1.bytes })
+  prove @spare_bytes()
+    == of_moments + @catalog.bytes() - @catalog.bytes_to_store(numbers, numbers.size)
+  var bytes = 0, kept = List<Int>()
+  for index, retained in @timeline.moments {
+    spec done = @timeline.records()[..index]
+
+    invariant kept == done.filter(pair => @timeline.is_protected(pair.0)).map(pair => pair.0)
+    invariant bytes
+      == done.sum(pair => if @timeline.is_protected(pair.0) { 0 } else { pair.1.bytes })
+
+    prove bytes <= of_moments
     if bytes >= enough { return bytes }
-    if not protected.has(retained.number) { bytes += retained.record.bytes }
+    if protected.has(retained.number) {
+      kept.push(retained.number)
+    } else {
+      bytes += retained.record.bytes
+    }
   }
 
-  kept = protected.keys().sorted()
-  for _, versions in @catalog.keys {
-    if bytes >= enough { return bytes }
-    bytes += versions.bytes_unneeded_by(kept)
-  }
-
-  bytes
+  prove kept == numbers and bytes == of_moments
+  bytes + @catalog.bytes_unneeded_by(kept, enough - bytes)
 }
 
 // Works out again what only the moment at this index needs, if it's one that has a successor.
@@ -228,6 +296,7 @@ fn weigh(edit timeline: Timeline, catalog: Catalog, changed: Changed, index: Int
       and (i == index or retained.own_bytes == (old timeline.moments)[i].own_bytes)
   }
 
+  claim timeline.protected_records() == (old timeline).protected_records()
   claim if 0 <= index < timeline.moments.size - 1 { is_weighed(timeline, catalog, index) }
 
   if index < 0 or index >= timeline.moments.size - 1 { return }
@@ -254,6 +323,7 @@ fn History.discard(edit self, index: Int) -> Discarded {
   claim result.number == (old @timeline.moments)[index].number
   claim result.total() == (old @timeline.moments)[index].own_bytes
   claim @bytes() == (old self).bytes() - result.total()
+  claim @protected_bytes() == (old self).protected_bytes()
   claim every number: Int {
     @timeline.has(number) == ((old self).timeline.has(number) and number != result.number)
   }
@@ -286,6 +356,13 @@ fn History.discard(edit self, index: Int) -> Discarded {
   }
 
   proof catalog.nothing_only_for(@catalog, around)
+  spec kept = (old self).timeline.protected_numbers()
+  prove every number in kept {
+    (old self).timeline.has(number) and (old self).timeline.is_protected(number)
+  }
+
+  prove every number in kept { around.is_outside(number) }
+  proof catalog.thinning_keeps_the_rest(@catalog, old @catalog, around, kept, kept.size)
   @changed[around.after] = larger
   weigh(edit @timeline, @catalog, @changed, index - 1)
   weigh(edit @timeline, @catalog, @changed, index)

@@ -1,6 +1,6 @@
 // The moments that can still be read, and the pins and snapshots that hold on to them.
 import ./place { Place }
-import ./versions { Neighbors }
+import ./versions { Neighbors, are_in_order }
 
 // Moments are numbered from 1 in the order that they're written, and a number is never used again.
 pub type Number = Int where it >= 1
@@ -87,10 +87,28 @@ pub fn Timeline.neighbors(self, index: Int) -> Neighbors {
   }
 }
 
-// Returns the moments that may not be given up: the latest, and those that are held.
+// True of the moments that may not be given up: the latest, and those that are held.
+pub spec fn Timeline.is_protected(self, number: Int) -> Bool {
+  number == @latest() or any _, hold in @holds { hold.moment == number }
+}
+
+// The number and the record of each protected moment, in order.
+pub spec fn Timeline.protected_records(self) -> [(Int, Place)] {
+  @records().filter(pair => @is_protected(pair.0))
+}
+
+pub spec fn Timeline.records(self) -> [(Int, Place)] {
+  @moments.map(retained => (Int(retained.number), retained.record))
+}
+
+pub spec fn Timeline.protected_numbers(self) -> [Int] {
+  claim are_in_order(result)
+
+  @protected_records().map(pair => pair.0)
+}
+
 pub fn Timeline.protected(self) -> Set<Int> {
-  claim result.has(@latest())
-  claim every _, hold in @holds { result.has(hold.moment) }
+  claim every number: Int { result.has(number) == @is_protected(number) }
 
   var numbers = Set<Int>()
   numbers.add(@latest())
@@ -108,11 +126,25 @@ pub fn Timeline.remove(edit self, index: Int) -> Retained {
   proved require 0 <= index < @moments.size - 1
   proved require every _, hold in @holds { hold.moment != @moments[index].number }
 
-  @moments.remove(index)
+  claim @protected_records() == (old self).protected_records()
+
+  removed = @moments.remove(index)
+  prove @records() == (old self).records().without(index)
+  prove @latest() == (old self).latest()
+  spec was = old self
+  prove not was.is_protected(was.records()[index].0)
+  proof filter_same(@records(), pair => @is_protected(pair.0), pair => was.is_protected(pair.0))
+  prove was.records().without(index).filter(pair => was.is_protected(pair.0))
+    == was.protected_records()
+  removed
 }
 
 pub fn Timeline.set_own_bytes(edit self, index: Int, bytes: Int) {
+  claim @protected_records() == (old self).protected_records()
+
   @moments[index].own_bytes = bytes
+  prove @records() == (old self).records()
+  prove @latest() == (old self).latest()
 }
 
 pub fn Timeline.hold(edit self, name: Str, hold: Hold) fails Unreadable {

@@ -1,4 +1,6 @@
 // The stored versions of one key, and which of them each moment needs.
+part proofs/versions
+
 import ./place { Place }
 
 // A record that gives a key a value, or says that the key was deleted.
@@ -171,13 +173,56 @@ pub fn Versions.discard(edit self, around: Neighbors) -> List<Place> {
   released
 }
 
-// Returns how many bytes would be released if just these moments remained. `kept` is sorted.
+// True of moments' numbers that are in order, with none repeated.
+pub spec fn are_in_order(numbers: [Int]) -> Bool {
+  every i in 0..numbers.size {
+    1 <= numbers[i] <= Int.max_value() and every j in 0..i { numbers[j] < numbers[i] }
+  }
+}
+
+pub spec fn number_before(numbers: [Int], index: Int) -> Int { numbers.get(index - 1) else 0 }
+
+// What it takes to store the key at just the first `count` of these moments.
+pub spec fn Versions.bytes_to_store(self, kept: [Int], count: Int, deletion_bytes: Int) -> Int {
+  require are_in_order(kept), 0 <= count <= kept.size
+
+  if count == 0 { return 0 }
+  @bytes_to_store(kept, count - 1, deletion_bytes)
+    + @bytes_between(number_before(kept, count - 1), kept[count - 1], deletion_bytes)
+}
+
+// Returns how many bytes would be released if just these moments remained.
 pub fn Versions.bytes_unneeded_by(self, kept: [Int]) -> Int {
+  proved require are_in_order(kept)
+  proved require every version in @list { version.since >= 1 }
+
+  claim every size: Size {
+    if @deletions_take(size) { result == @bytes() - @bytes_to_store(kept, kept.size, size) }
+  }
+
   var bytes = 0, has_value = false
+
+  // How many of the kept moments come before the version at `index`.
+  spec var passed = @readers_before(kept, 0)
+  proof unchanged_run(self, kept, 0, passed)
   for index, version in @list {
+    invariant passed == @readers_before(kept, index)
+    invariant has_value == (@seen_at(number_before(kept, passed)) is not none)
+    invariant every size: Size {
+      if @deletions_take(size) {
+        bytes
+          == @list[..index].sum(done => done.entry.place.bytes)
+            - @bytes_to_store(kept, passed, size)
+      }
+    }
+
     is_last = index == @list.size - 1
     first_reader = kept.get(kept.partition_point(moment => moment < version.since))
     is_seen = first_reader is some(moment) and (is_last or moment < @list[index + 1].since)
+    prove first_reader == kept.get(passed)
+    prove is_seen == (passed < @readers_before(kept, index + 1))
+    proof one_more_version(self, kept, index)
+    spec passed = @readers_before(kept, index + 1)
     if is_seen and (has_value or not version.entry.is_deletion) {
       has_value = not version.entry.is_deletion
     } else {
