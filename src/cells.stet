@@ -46,6 +46,7 @@ pub fn Cells.allocate(edit self, count: Int) -> List<u32> {
   require 1 <= count <= @free_count()
   claim result.size == count and @limit == old @limit
   claim every cell in result { cell < @limit }
+  claim @free_count() == (old self).free_count() - count
 
   var chain = @free.split_off(max(@free.size - count, 0))
   while chain.size < count {
@@ -58,10 +59,14 @@ pub fn Cells.allocate(edit self, count: Int) -> List<u32> {
   chain
 }
 
-pub fn Cells.release(edit self, start: u32) {
+// Frees a chain, and returns how many cells it had.
+pub fn Cells.release(edit self, start: u32) -> Int {
   claim @limit == old @limit
+  claim @free_count() == (old self).free_count() + result
 
-  @free.extend(@chain(start))
+  chain = @chain(start)
+  @free.extend(chain)
+  chain.size
 }
 
 pub fn Cells.chain(self, start: u32) -> List<u32> {

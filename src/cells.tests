@@ -8,7 +8,8 @@ test "no cell is in two chains, and none is lost" (steps: List<Step>) {
     match step {
       :allocate(count) => if count <= cells.free_count() { chains.push(cells.allocate(count)) }
       :release(choice) => if not chains.is_empty() {
-        cells.release(chains.remove(Int(choice) % chains.size)[0])
+        released = chains.remove(Int(choice) % chains.size)
+        expect cells.release(released[0]) == released.size
       }
       :reopen => cells = Cells.of(cells.links, chains.map(chain => chain[0]), 20)
         else panic("good chains were refused")

@@ -55,6 +55,11 @@ pub fn Layout.payload_bytes(self) -> Int { @cell_bytes - link_bytes }
 
 pub fn Layout.cells_for(self, record_bytes: Size) -> Int { record_bytes.ceil_div(@payload_bytes()) }
 
+// What a record of this size takes: the fewest whole cells that hold it beside their links.
+pub spec fn Layout.space_for(self, record_bytes: Int) -> Int {
+  record_bytes.ceil_div(@cell_bytes - link_bytes) * @cell_bytes
+}
+
 expect Layout.new(1024).cell_count == 13
 expect Layout.new(1 << 30).cell_bytes == 64 and Layout.new((1 << 30) + 1).cell_bytes == 128
 expect Layout.new(1024).cells_for(60) == 1 and Layout.new(1024).cells_for(61) == 2

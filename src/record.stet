@@ -30,6 +30,8 @@ pub fn Record.encoded_size(self) -> Size { 8 + @sizes().size + @label.size + @bo
 
 // Returns the record's checksum and its bytes.
 pub fn Record.encode(self) -> (u32, List<u8>) {
+  claim result.1.size == @encoded_size()
+
   checked = concat([crc.crc32c(0, @body).le_bytes(), @sizes(), @label])
   checksum = crc.crc32c(0, checked)
   (checksum, concat([checksum.le_bytes(), checked, @body]))

@@ -29,6 +29,7 @@ pub type RecordFile {
   stale_pages: Set<Int>,
 }
   claim @cells.limit == @layout.cell_count and @bitmap.size == @layout.bitmap_bytes
+  claim every method { @layout == old @layout }
 
 // Fails with `exists` if there's a file already.
 pub fn create(path: Path, budget: Budget) {
@@ -128,7 +129,13 @@ fn RecordFile.recover(self, newest: Copy) {
 
 // Returns how many bytes of the budget this record would take.
 pub fn RecordFile.cost(self, record: Record) -> Int {
+  claim result == @layout.space_for(record.encoded_size())
+
   @layout.cells_for(record.encoded_size()) * @layout.cell_bytes
+}
+
+pub spec fn space_for_all(layout: Layout, records: [Record]) -> Int {
+  records.sum(record => layout.space_for(record.encoded_size()))
 }
 
 pub fn RecordFile.free_bytes(self) -> Int { @cells.free_count() * @layout.cell_bytes }
@@ -170,8 +177,24 @@ pub fn RecordFile.read_body(self, place: Place) -> List<u8>? {
 
 // Adds records that fit in `free_bytes`, and returns their places in the same order.
 pub fn RecordFile.add(edit self, records: [Record]) -> List<Place> {
+  claim if succeeds {
+    result.size == records.size
+      and result.sum(place => place.bytes) == space_for_all(@layout, records)
+  }
+
+  claim if succeeds {
+    @free_bytes() == (old self).free_bytes() - result.sum(place => place.bytes)
+  }
+
   var places = List<Place>()
-  for each_record in records { places.push(@write_record(each_record)) }
+  for index, each_record in records {
+    invariant places.size == index and @layout == old @layout
+    invariant places.sum(place => place.bytes) == space_for_all(@layout, records[..index])
+    invariant @free_bytes() == (old self).free_bytes() - places.sum(place => place.bytes)
+
+    places.push(@write_record(each_record))
+  }
+
   @commit(places, are_added: true)
   places
 }
@@ -180,11 +203,26 @@ pub fn RecordFile.remove(edit self, places: [Place]) {
   // A cell may be written over only once no crash can bring its record back.
   claim before Cells.release(_, _) { RecordFile.commit returned _ }
 
+  // This rests on the check below, since no claim says that a place's chain is still its own.
+  claim if succeeds {
+    @free_bytes() == (old self).free_bytes() + places.sum(place => place.bytes)
+  }
+
   @commit(places, are_added: false)
-  for place in places { @cells.release(place.first_cell) }
+  for index, place in places {
+    invariant @free_bytes() == (old self).free_bytes() + places[..index].sum(done => done.bytes)
+
+    freed = @cells.release(place.first_cell) * @layout.cell_bytes
+    if freed != place.bytes {
+      panic("a record didn't free the bytes that it was counted as")
+    }
+  }
 }
 
 fn RecordFile.write_record(edit self, record: Record) -> Place {
+  claim if succeeds { result.bytes == @layout.space_for(record.encoded_size()) }
+  claim if succeeds { @free_bytes() == (old self).free_bytes() - result.bytes }
+
   (checksum, bytes) = record.encode()
   chain = @cells.allocate(@layout.cells_for(bytes.size))
   payloads = bytes.chunks(@layout.payload_bytes()).list()
