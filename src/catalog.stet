@@ -92,6 +92,7 @@ pub fn Catalog.add_all(edit self, since: Int, entries: Map<Text, Entry>) {
       }
   }
 
+  claim @bytes() == (old self).bytes() + entries.values().sum(entry => entry.place.bytes)
   claim @has_grown_from(old self, since)
   claim every key: Text, earlier: Int, later: Int {
     @count_between(key, earlier, later)
@@ -146,6 +147,7 @@ fn Catalog.add(edit self, key: Str, since: Int, entry: Entry) {
       }
   }
 
+  claim @bytes() == (old self).bytes() + entry.place.bytes
   claim @has_grown_from(old self, since)
   claim every other: Text, earlier: Int, later: Int {
     @count_between(other, earlier, later)

@@ -106,6 +106,9 @@ pub fn History.read(self, key: Str, moment: Int) -> Place? fails timeline.Unread
   @catalog.value_at(key, moment)
 }
 
+// Where a key's value is at the latest moment.
+pub spec fn History.current(self, key: Str) -> Place? { @catalog.value_at(key, @timeline.latest()) }
+
 // Returns whether the key has a value at the latest moment.
 pub fn History.has_value(self, key: Str) -> Bool {
   @catalog.value_at(key, @timeline.latest()) is not none
@@ -142,10 +145,12 @@ pub fn History.add(
   claim every key: Text {
     @catalog.value_at(key, number) == match entries.get(key) {
       some(entry) => if entry.is_deletion { none } else { some(entry.place) }
-      none => (old @catalog).value_at(key, number)
+      none => (old self).current(key)
     }
   }
 
+  claim @bytes()
+    == (old self).bytes() + record.bytes + entries.values().sum(entry => entry.place.bytes)
   claim @timeline.latest() == number and identical(@timeline.holds, old @timeline.holds)
   claim every other: Int {
     @timeline.has(other) == ((old self).timeline.has(other) or other == number)

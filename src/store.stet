@@ -89,6 +89,16 @@ spec fn Store.has_given_up(self, discarded: [Discarded], earlier: Store) -> Bool
   }
 }
 
+// The free bytes beyond the two cells that are kept for deletions.
+spec fn Store.room(self) -> Int { @file.free_bytes() - 2 * @file.layout.cell_bytes }
+
+// True if these discards free `wanted` bytes, and wouldn't without the last of them.
+spec fn free_just_enough(discarded: [Discarded], wanted: Int) -> Bool {
+  freed = discarded.sum(gone => gone.total())
+  freed >= wanted
+    and if discarded.last() is some(final) { freed - final.total() < wanted } else { true }
+}
+
 // Returns the moment that a pin or a snapshot holds.
 pub fn Store.moment_named(self, name: Str) -> Int {
   @history.timeline.holds.get(name)?.moment else fail NameProblem.unknown(name)
@@ -126,6 +136,25 @@ pub fn Store.write(edit self, changes: Changes, now: Moment) -> Outcome {
 
   claim if succeeds and result.moment is none { identical(self, old self) }
 
+  // It's refused only if it wouldn't fit with every unprotected moment gone, and deletions may use
+  // the reserve too.
+  claim if fails Full(full) {
+    full.needed > (old self).room() + (old @history).spare_bytes()
+  }
+
+  claim if fails Full(full) and every _, value in changes { value is none } {
+    full.needed > (old @file).free_bytes() + (old @history).spare_bytes()
+  }
+
+  // A write that gives any key a new value leaves the reserve whole.
+  claim every key: Text {
+    if succeeds
+        and @history.current(key) is not none
+        and @history.current(key) != (old @history).current(key) {
+      @room() >= 0
+    }
+  }
+
   // The changes are one commit, so a crash can't leave only some of them.
   claim RecordFile.add.calls.size <= 1
 
@@ -133,6 +162,11 @@ pub fn Store.write(edit self, changes: Changes, now: Moment) -> Outcome {
   span = @span_until(now)
   var keys = List<(Str, Bool)>(), records = List<Record>()
   for key, value in changes {
+    invariant keys.size == records.size
+    invariant every (done, is_deletion) in keys {
+      changes.get(done) is some(wanted) and is_deletion == (wanted is none)
+    }
+
     if @is_current(key, value) { continue }
     keys.push((key, value is none))
     records.push(match value {
@@ -149,6 +183,8 @@ pub fn Store.write(edit self, changes: Changes, now: Moment) -> Outcome {
   places = @file.add(records)
   var entries = Map<Text, Entry>()
   for index, (key, is_deletion) in keys {
+    invariant every _, entry in entries { entry.is_deletion or not keys.all(pair => pair.1) }
+
     entries[key] = Entry { place: places[index], is_deletion }
   }
 
@@ -173,6 +209,9 @@ pub fn Store.pin(edit self, name: Str, moment: Int, now: Moment) -> List<Discard
   }
 
   claim if succeeds { @has_given_up(result, old self) }
+  claim if succeeds and (old self).hold_named(name) is none {
+    @room() >= 0 and RecordFile.add returned _
+  }
 
   proof maps_go_by_entries()
   if @history.timeline.holds.get(name) is some(Hold { moment: pinned, kind: :pin(_) }) {
@@ -254,7 +293,18 @@ fn Store.make_room(
 ) -> List<Discarded> {
   claim if succeeds { @has_given_up(result, old self) }
   claim identical(@history.timeline.holds, old @history.timeline.holds)
-  claim @latest() == (old self).latest()
+  claim @latest() == (old self).latest() and @file.layout == old @file.layout
+
+  spec space = record_file.space_for_all(old @file.layout, records)
+  spec usable = if may_use_reserve { (old @file).free_bytes() } else { (old self).room() }
+  claim (fails Full(_)) == (space > usable + max((old @history).spare_bytes(), 0))
+  claim if fails Full(full) { full.needed == space }
+  claim if succeeds { free_just_enough(result, space - usable) }
+
+  // The file gets back just the bytes that are reported.
+  claim if succeeds {
+    @file.free_bytes() == (old @file).free_bytes() + result.sum(gone => gone.total())
+  }
 
   needed = records.sum(record => @file.cost(record))
   free = @file.free_bytes() - if may_use_reserve { 0 } else { @reserve() }
@@ -272,6 +322,9 @@ fn thin(edit history: History, needed: Int, free: Int, span: Span) -> List<Disca
 
 // Returns what a write that needs this many bytes would give up, and changes nothing.
 pub fn Store.plan(self, needed: Size, now: Moment) -> List<Discarded> {
+  claim fails == (needed > @room() + max(@history.spare_bytes(), 0))
+  claim if succeeds { free_just_enough(result, needed - @room()) }
+
   var trial = copy @history
   thin(edit trial, needed, @file.free_bytes() - @reserve(), @span_until(now))
 }
