@@ -166,11 +166,16 @@ pub fn History.add(
 
 pub fn History.hold(edit self, name: Str, hold: Hold) {
   claim succeeds == (old self).timeline.has(hold.moment)
+  claim if succeeds { @timeline.holds.get(name) == hold }
 
   @timeline.hold(name, hold)
 }
 
-pub fn History.release(edit self, name: Str) { @timeline.release(name) }
+pub fn History.release(edit self, name: Str) {
+  claim identical(SpecMap.of(@timeline.holds), SpecMap.of(old @timeline.holds).without(name))
+
+  @timeline.release(name)
+}
 
 // Gives up moments, the cheapest first, until that has freed `wanted` bytes.
 pub fn History.free(edit self, wanted: Int, span: Span) -> List<Discarded> fails NoRoom {

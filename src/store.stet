@@ -25,6 +25,11 @@ pub type Store {
     every name, hold in old @history.timeline.holds { @hold_named(name) == hold }
   }
 
+  // No space leaks: the file's free bytes change by just what the index gains or loses.
+  claim every method {
+    if succeeds { @counted_bytes() == (old self).counted_bytes() }
+  }
+
   // A refusal leaves the store as it was, both in memory and in its file. The snapshots'
   // methods can't fail with an `io.Error`, so they have their own forms of this claim.
   claim every method except [open_snapshot, close_snapshot] {
@@ -92,6 +97,10 @@ spec fn Store.has_given_up(self, discarded: [Discarded], earlier: Store) -> Bool
 // The free bytes beyond the two cells that are kept for deletions.
 spec fn Store.room(self) -> Int { @file.free_bytes() - 2 * @file.layout.cell_bytes }
 
+spec fn Store.counted_bytes(self) -> Int {
+  @file.free_bytes() + @history.bytes() + @history.timeline.pin_bytes()
+}
+
 // True if these discards free `wanted` bytes, and wouldn't without the last of them.
 spec fn free_just_enough(discarded: [Discarded], wanted: Int) -> Bool {
   freed = discarded.sum(gone => gone.total())
@@ -106,6 +115,12 @@ pub fn Store.moment_named(self, name: Str) -> Int {
 
 pub fn Store.get(self, key: Str, moment: Int) -> Text? {
   claim (fails timeline.Unreadable) == not @history.timeline.has(moment)
+  claim if succeeds {
+    (result is none) == (@history.catalog.value_at(key, moment) is none)
+  }
+
+  // It never reads another key's record, or another moment's.
+  claim before RecordFile.read_body(_, place) { @history.catalog.value_at(key, moment) == place }
 
   @read_value(key, try @history.read(key, moment))
 }
@@ -128,6 +143,17 @@ fn Store.read_value(self, key: Str, place: Place) -> Text {
 // Makes the changes as one new moment, after giving up older ones if that's needed.
 pub fn Store.write(edit self, changes: Changes, now: Moment) -> Outcome {
   claim if succeeds { @has_given_up(result.discarded, old self) }
+
+  // Afterward each key that was put has a value, each that was deleted has none, and no other
+  // differs.
+  claim every key: Text {
+    if succeeds {
+      match changes.get(key) {
+        some(value) => (@history.current(key) is none) == (value is none)
+        none => @history.current(key) == (old @history).current(key)
+      }
+    }
+  }
 
   // A moment is only acknowledged once its records have been committed.
   claim if succeeds and result.moment is some(written) {
@@ -163,6 +189,13 @@ pub fn Store.write(edit self, changes: Changes, now: Moment) -> Outcome {
   var keys = List<(Str, Bool)>(), records = List<Record>()
   for key, value in changes {
     invariant keys.size == records.size
+    invariant keys.all_distinct(pair => pair.0) and every pair in keys { not _rest.has(pair.0) }
+    invariant every done, wanted in changes {
+      _rest.has(done)
+        or (any pair in keys { pair.0 == done })
+        or (@history.current(done) is none) == (wanted is none)
+    }
+
     invariant every (done, is_deletion) in keys {
       changes.get(done) is some(wanted) and is_deletion == (wanted is none)
     }
@@ -183,6 +216,13 @@ pub fn Store.write(edit self, changes: Changes, now: Moment) -> Outcome {
   places = @file.add(records)
   var entries = Map<Text, Entry>()
   for index, (key, is_deletion) in keys {
+    invariant entries.values().sum(entry => entry.place.bytes)
+      == places[..index].sum(place => place.bytes)
+    invariant every i in 0..keys.size { entries.has(keys[i].0) == (i < index) }
+    invariant every done, entry in entries {
+      changes.get(done) is some(wanted) and entry.is_deletion == (wanted is none)
+    }
+
     invariant every _, entry in entries { entry.is_deletion or not keys.all(pair => pair.1) }
 
     entries[key] = Entry { place: places[index], is_deletion }
@@ -196,6 +236,8 @@ pub fn Store.write(edit self, changes: Changes, now: Moment) -> Outcome {
 // Returns whether the latest moment has this value already. A damaged value equals nothing, so
 // writing it again repairs it.
 fn Store.is_current(self, key: Str, value: Text?) -> Bool {
+  claim if succeeds and result { (@history.current(key) is none) == (value is none) }
+
   if @latest() == 0 { return value is none }
 
   current = @get(key, @latest()) catch DamagedValue(_) { return false }
@@ -213,24 +255,49 @@ pub fn Store.pin(edit self, name: Str, moment: Int, now: Moment) -> List<Discard
     @room() >= 0 and RecordFile.add returned _
   }
 
-  proof maps_go_by_entries()
-  if @history.timeline.holds.get(name) is some(Hold { moment: pinned, kind: :pin(_) }) {
-    if pinned == moment { return [] }
+  if @history.timeline.holds.get(name) is some(Hold { moment: held, kind: :pin(_) }) {
+    if held == moment { return [] }
   }
+
+  (record, discarded) = @make_room_for_pin(name, moment, now)
+  @history.hold(name, Hold { moment, kind: :pin(@file.add([record])[0]) })
+  discarded
+}
+
+// Returns the pin's record, and what was given up for it.
+fn Store.make_room_for_pin(
+  edit self,
+  name: Str,
+  moment: Int,
+  now: Moment,
+) -> (Record, List<Discarded>) {
+  claim identical(@history.timeline.holds, old @history.timeline.holds)
+  claim if succeeds { @hold_named(name) is none and @history.timeline.has(moment) }
+  claim if succeeds { @has_given_up(result.1, old self) }
+  claim if succeeds {
+    @room() >= record_file.space_for_all(@file.layout, [result.0])
+  }
+
+  proof maps_go_by_entries()
 
   // A snapshot keeps the moment from being given up to make room for its own pin.
   @open_snapshot(name, moment)
+  spec holds = old @history.timeline.holds.entry_list()
+  prove identical(SpecMap.of(@history.timeline.holds).without(name).entry_list(), holds)
+  spec with_snapshot = @history.timeline.holds
   record = Label.pin(name, moment).record()
   discarded = @make_room([record], @span_until(now), may_use_reserve: false) catch e {
+    prove identical(@history.timeline.holds.entry_list(), with_snapshot.entry_list())
     @history.release(name)
+    prove identical(@history.timeline.holds.entry_list(), holds)
     fail e
   }
 
   prove @history.timeline.has(moment)
+  prove identical(@history.timeline.holds.entry_list(), with_snapshot.entry_list())
   @history.release(name)
-  prove @history.timeline.has(moment)
-  @history.hold(name, Hold { moment, kind: :pin(@file.add([record])[0]) })
-  discarded
+  prove identical(@history.timeline.holds.entry_list(), holds)
+  (record, discarded)
 }
 
 pub fn Store.unpin(edit self, name: Str) {

@@ -12,6 +12,10 @@ pub data Retained { number: Number, time: Moment, record: Place, own_bytes: Int 
 pub type HoldKind = pin(record: Place) | snapshot
 pub data Hold { moment: Int, kind: HoldKind }
 
+pub spec fn Hold.bytes(self) -> Int {
+  if @kind is :pin(record) { record.bytes } else { 0 }
+}
+
 // Why a moment can't be read. `before` is none if every earlier moment has been discarded too.
 pub type Unreadable = discarded(before: Int?, after: Int) | never_written
 
@@ -35,6 +39,10 @@ pub fn Timeline.new() -> Timeline { Timeline {} }
 
 pub spec fn Timeline.has(self, number: Int) -> Bool {
   any retained in @moments { retained.number == number }
+}
+
+pub spec fn Timeline.pin_bytes(self) -> Int {
+  @holds.entry_list().sum(entry => entry.value.bytes())
 }
 
 // Returns the latest moment's number, or 0 if nothing has been written.
