@@ -11,6 +11,19 @@ import ./script { Mistake }
 import ./session { Session }
 import ./store { DamagedValue, NoStore }
 
+// Only the last three of these put bytes in a file, and each is proved to stay within the budget.
+claim never uses files except [
+  files.read,
+  io.make_folders,
+  io.lock,
+  io.open_to_write,
+  io.File.sync,
+  io.sync_parent,
+  record_file.create,
+  record_file.RecordFile.recover,
+  record_file.RecordFile.write,
+]
+
 // A versioned store that thins its readable past to fit a byte budget.
 type Action =
   | create(store: cli.File, Create)          // make an empty store in this folder

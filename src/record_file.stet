@@ -31,6 +31,16 @@ pub type RecordFile {
   claim @cells.limit == @layout.cell_count and @bitmap.size == @layout.bitmap_bytes
   claim every method { @layout == old @layout }
 
+  // A header is only written once all that came before it is on the disk. So it never points to
+  // what a power cut could lose, and the two copies are never both at risk.
+  claim every pub method {
+    before RecordFile.write_header(_, _) { is_synced() }
+  }
+
+spec fn is_synced() -> Bool {
+  io.File.sync returned _ and after io.File.write_at(_, _, _) returned _ { io.File.sync returned _ }
+}
+
 // Fails with `exists` if there's a file already.
 pub fn create(path: Path, budget: Budget) {
   claim before io.save_new(_, contents, _) { contents.size <= budget }
@@ -114,6 +124,9 @@ fn read_part(file: io.File, at: Int, size: Int) -> List<u8> {
 // been killed before its sync, or its sync may have failed, which leaves bytes that read back but
 // aren't on the disk. Only writing them again saves those.
 fn RecordFile.recover(self, newest: Copy) {
+  // The newest copy may be the only whole one, so it's left alone.
+  claim before RecordFile.write_header(_, which) { is_synced() and which != newest }
+  claim before io.File.resize(_, size) { size <= @layout.budget }
   claim if succeeds {
     after RecordFile.write_header(_, _) returned _ { io.File.sync returned _ }
   }
@@ -247,6 +260,9 @@ fn RecordFile.write_record(edit self, record: Record) -> Place {
 }
 
 fn RecordFile.commit(edit self, places: [Place], are_added: Bool) {
+  // Both copies are written, so by the time that it returns, the first has been synced.
+  claim if succeeds { RecordFile.write_header.calls.size == 2 }
+
   var changed_pages = Set<Int>()
   for place in places {
     index = Int(place.first_cell / 8)

@@ -151,3 +151,44 @@ test "a power cut that garbles what was being written leaves the commit before o
   found = reopen().1.values()
   expect found == [sample(2, 70)] or found == [sample(3, 240), sample(2, 70)]
 }
+
+test "a second power cut, during recovery, loses no commit" {
+  create("file", 4096)
+  var file = reopen().0
+  _ = file.add([sample(1, 70)])
+
+  Disk.garbles_torn_writes = true
+  Disk.power_loss_after = each(0..7)
+  _ = file.add([sample(2, 70)]) catch io.Error(_) {}
+  Disk.restart(each(0..8))
+
+  for seed in 0..8 {
+    for changes in 0..4 {
+      Disk.power_loss_after = changes
+      _ = reopen() catch io.Error(_) {}
+      Disk.restart(seed)
+    }
+  }
+
+  found = reopen().1.values()
+  expect found == [sample(1, 70)] or found == [sample(1, 70), sample(2, 70)]
+}
+
+test "opening the file mends a damaged copy of its header, so the other may fail next" {
+  create("file", 1024)
+  var file = reopen().0
+  _ = file.add([sample(1, 70)])
+  for which in each([0, 1], [1, 0]) {
+    Fs.files["file"][which * header_bytes + 20] ^= 1
+    expect reopen().1.values() == [sample(1, 70)]
+  }
+}
+
+test "a record that was removed is never read from the one that took its cells" {
+  create("file", 1024)
+  var file = reopen().0
+  gone = file.add([sample(1, 70)])[0]
+  file.remove([gone])
+  expect file.add([sample(2, 70)])[0].first_cell == gone.first_cell
+  expect file.read_body(gone) is none
+}
