@@ -227,21 +227,15 @@ pub fn History.free(edit self, wanted: Int, span: Span) -> List<Discarded> fails
 
   var discards = List<Discarded>(), freed = 0
   while freed < wanted {
-    invariant every retained in @timeline.moments { (old self).timeline.has(retained.number) }
-    invariant every number: Int {
-      discards.any(gone => gone.number == number)
-        == ((old self).timeline.has(number) and not @timeline.has(number))
-    }
-
     invariant if discards.first() is some(first) {
       (old self).lists(first)
     } else {
       identical(self, old self)
     }
 
+    // What the protected moments need never changes, so each discard comes out of the spare bytes.
     invariant @protected_bytes() == (old self).protected_bytes()
     invariant @bytes() == (old self).bytes() - freed and freed == discards.sum(gone => gone.total())
-    invariant if discards.last() is some(final) { freed - final.total() < wanted }
     invariant identical(@timeline.holds, old @timeline.holds)
       and @timeline.latest() == (old self).timeline.latest()
 

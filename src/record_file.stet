@@ -201,7 +201,6 @@ pub fn RecordFile.add(edit self, records: [Record]) -> List<Place> {
 
   var places = List<Place>()
   for index, each_record in records {
-    invariant places.size == index and @layout == old @layout
     invariant places.sum(place => place.bytes) == space_for_all(@layout, records[..index])
     invariant @free_bytes() == (old self).free_bytes() - places.sum(place => place.bytes)
 

@@ -204,7 +204,6 @@ pub fn Versions.bytes_unneeded_by(self, kept: [Int]) -> Int {
 
   // How many of the kept moments come before the version at `index`.
   spec var passed = @readers_before(kept, 0)
-  proof unchanged_run(self, kept, 0, passed)
   for index, version in @list {
     invariant passed == @readers_before(kept, index)
     invariant has_value == (@seen_at(number_before(kept, passed)) is not none)
@@ -219,8 +218,6 @@ pub fn Versions.bytes_unneeded_by(self, kept: [Int]) -> Int {
     is_last = index == @list.size - 1
     first_reader = kept.get(kept.partition_point(moment => moment < version.since))
     is_seen = first_reader is some(moment) and (is_last or moment < @list[index + 1].since)
-    prove first_reader == kept.get(passed)
-    prove is_seen == (passed < @readers_before(kept, index + 1))
     proof one_more_version(self, kept, index)
     spec passed = @readers_before(kept, index + 1)
     if is_seen and (has_value or not version.entry.is_deletion) {

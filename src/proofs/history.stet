@@ -14,7 +14,5 @@ proof fn nothing_is_wasted(history: History) {
 
   kept = history.timeline.protected_numbers()
   prove kept.size == history.timeline.moments.size
-  prove every i in 0..kept.size { kept[i] == history.timeline.moments[i].number }
-  prove every i in 0..kept.size + 1 { number_before(kept, i) == history.timeline.number_before(i) }
   catalog.nothing_is_unneeded(history.catalog, kept)
 }

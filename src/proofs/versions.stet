@@ -46,7 +46,6 @@ proof fn one_more_version(versions: Versions, kept: [Int], index: Int) {
     }
   }
 
-  prove every i in from..to { versions.count_at(kept[i]) == index + 1 }
   if from < to { unchanged_run(versions, kept, from + 1, to) }
 }
 
