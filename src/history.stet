@@ -6,7 +6,7 @@ import ./catalog { Catalog }
 import ./place { Place }
 import ./policy { Span }
 import ./timeline { Hold, Number, Retained, Timeline }
-import ./versions { Entry, number_before }
+import ./versions { Entry }
 
 // For each retained moment, the keys that differ from the retained moment before it. It only says
 // where to look for versions to free, so no read depends on it.
@@ -106,13 +106,8 @@ pub fn History.read(self, key: Str, moment: Int) -> Place? fails timeline.Unread
   @catalog.value_at(key, moment)
 }
 
-// Where a key's value is at the latest moment.
-pub spec fn History.current(self, key: Str) -> Place? { @catalog.value_at(key, @timeline.latest()) }
-
-// Returns whether the key has a value at the latest moment.
-pub fn History.has_value(self, key: Str) -> Bool {
-  @catalog.value_at(key, @timeline.latest()) is not none
-}
+// Returns where a key's value at the latest moment is, or none if it has no value.
+pub fn History.current(self, key: Str) -> Place? { @catalog.value_at(key, @timeline.latest()) }
 
 // Returns each key that had a value at this moment, in order, with where that value is.
 pub fn History.read_all(self, moment: Int) -> List<(Str, Place)> fails timeline.Unreadable {
@@ -368,6 +363,7 @@ fn History.discard(edit self, index: Int) -> Discarded {
   prove every number in kept { around.is_outside(number) }
   proof catalog.thinning_keeps_the_rest(@catalog, old @catalog, around, kept, kept.size)
   @changed[around.after] = larger
+  proof merged_changes_are_listed(@changed, @timeline, @catalog, old self, index)
   weigh(edit @timeline, @catalog, @changed, index - 1)
   weigh(edit @timeline, @catalog, @changed, index)
   Discarded { number: around.moment, records }

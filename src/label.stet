@@ -75,7 +75,7 @@ pub fn Loader.into_history(take self, cell_bytes: Size) -> History {
         fail Damaged { part: "a key has two versions at one moment" }
       }
 
-      if version.entry.is_deletion and not history.has_value(version.key) {
+      if version.entry.is_deletion and history.current(version.key) is none {
         fail Damaged { part: "a deletion hides no value" }
       }
 

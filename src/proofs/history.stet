@@ -16,3 +16,30 @@ proof fn nothing_is_wasted(history: History) {
   prove kept.size == history.timeline.moments.size
   catalog.nothing_is_unneeded(history.catalog, kept)
 }
+
+// Giving up a moment only changes what the next one has to list.
+proof fn merged_changes_are_listed(
+  changed: Changed,
+  timeline: Timeline,
+  catalog: Catalog,
+  was: History,
+  index: Int,
+) {
+  require 0 <= index < was.timeline.moments.size - 1
+
+  spec around = was.timeline.neighbors(index)
+
+  require timeline.moments == was.timeline.moments.without(index)
+  require catalog.is_thinned_from(was.catalog, around)
+  require every number: Int {
+    number == around.moment
+      or number == around.after
+      or identical(changed.get(number), was.changed.get(number))
+  }
+
+  require changed.get(around.after) is some(keys) and every key: Text {
+    catalog.count_between(key, around.before, around.after) <= if keys.has(key) { 1 } else { 0 }
+  }
+
+  claim lists_every_version(changed, timeline, catalog)
+}
