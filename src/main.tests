@@ -205,6 +205,20 @@ test "a plan changes nothing, and a write of that size then follows it" with sce
   })
 }
 
+test "a pin says what it gives up, and like a plan it goes by the script's clock" with scenarios {
+  with_store("1K", () => {
+    // Seen from the last of these days, moment 1 is the cheapest. A year later, moment 4 is.
+    days = ["01", "11", "21", "25", "26"]
+    _ = session(days.flat_map(day => ["clock 2026-01-{day}", "put a {day}"]) + ["pin one"])
+    expect session(["plan 64", "clock 2026-01-26", "plan 64", "pin two"]) == answers([
+      "would discard moment 4, freeing 128 bytes",
+      "would discard moment 1, freeing 128 bytes",
+      "discarded moment 1, freeing 128 bytes",
+      "pinned moment 5 as two",
+    ])
+  })
+}
+
 test "the clock can't be set to the future, or to before the latest moment" with scenarios {
   with_store("1K", () => {
     _ = session(["clock 2026-01-02", "put a 1", "put a 2"])

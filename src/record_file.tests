@@ -92,6 +92,18 @@ test "records in different pages of the bitmap survive commits that touch only o
   expect reopen().1.values() == [large]
 }
 
+test "a session's first commit keeps what the last one changed in another page of the bitmap" {
+  create("file", 3 << 20)
+  var file = reopen().0
+  large = Record { label: [1], body: List.filled(2_000_000, u8(7)) }
+  first = file.add([sample(1, 1), large])[0]
+  expect file.add([sample(2, 2)])[0].first_cell >= 8 * page_bytes
+
+  file = reopen().0
+  file.remove([first])
+  expect reopen().1.values() == [large, sample(2, 2)]
+}
+
 test "a damaged byte is harmless or noticed, and never changes a record" {
   create("file", 1024)
   var file = reopen().0
