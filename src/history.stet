@@ -100,6 +100,7 @@ pub spec fn History.keeps_past_of(self, earlier: History) -> Bool {
 pub fn History.read(self, key: Str, moment: Int) -> Place? fails timeline.Unreadable {
   // A discarded moment is refused, and never answered from another moment's data.
   claim succeeds == @timeline.has(moment)
+  claim if fails timeline.Unreadable(reason) { @timeline.explains(reason, moment) }
   claim if succeeds { result == @catalog.value_at(key, moment) }
 
   _ = @timeline.find(moment)
@@ -112,6 +113,7 @@ pub fn History.current(self, key: Str) -> Place? { @catalog.value_at(key, @timel
 // Returns each key that had a value at this moment, in order, with where that value is.
 pub fn History.read_all(self, moment: Int) -> List<(Str, Place)> fails timeline.Unreadable {
   claim succeeds == @timeline.has(moment)
+  claim if fails timeline.Unreadable(reason) { @timeline.explains(reason, moment) }
   claim if succeeds { @catalog.is_listed_by(result, moment) }
 
   _ = @timeline.find(moment)

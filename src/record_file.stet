@@ -44,6 +44,7 @@ spec fn is_synced() -> Bool {
 // Fails with `exists` if there's a file already.
 pub fn create(path: Path, budget: Budget) {
   claim before io.save_new(_, contents, _) { contents.size <= budget }
+  claim never uses files except [io.save_new]
 
   header = Header { budget }.encode()
   io.save_new(path, concat([
@@ -127,6 +128,7 @@ fn RecordFile.recover(self, newest: Copy) {
   // The newest copy may be the only whole one, so it's left alone.
   claim before RecordFile.write_header(_, which) { is_synced() and which != newest }
   claim before io.File.resize(_, size) { size <= @layout.budget }
+  claim never uses files except [files.read, io.File.resize, io.File.sync, RecordFile.write]
   claim if succeeds {
     after RecordFile.write_header(_, _) returned _ { io.File.sync returned _ }
   }
@@ -301,6 +303,9 @@ fn RecordFile.write_header(self, which: Copy) { @write(header_offset(which), @he
 // Every write to an existing store's file goes through here.
 fn RecordFile.write(self, at: Int, bytes: [u8]) {
   proved require at + bytes.size <= @layout.budget
+
+  claim before io.File.write_at(_, start, written) { start + written.size <= @layout.budget }
+  claim never uses files except [io.File.write_at]
 
   @file.write_at(at, bytes)
 }

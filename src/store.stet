@@ -115,6 +115,7 @@ pub fn Store.moment_named(self, name: Str) -> Int {
 
 pub fn Store.get(self, key: Str, moment: Int) -> Text? {
   claim (fails timeline.Unreadable) == not @history.timeline.has(moment)
+  claim if fails timeline.Unreadable(reason) { @history.timeline.explains(reason, moment) }
   claim if succeeds {
     (result is none) == (@history.catalog.value_at(key, moment) is none)
   }
@@ -128,6 +129,9 @@ pub fn Store.get(self, key: Str, moment: Int) -> Text? {
 // Passes `visit` each key and value of a moment, in the order of the keys. If a value is damaged,
 // this visits the others before it fails, so that they can be rescued.
 pub fn Store.scan(self, moment: Int, visit: fn(Str, Str)) {
+  claim (fails timeline.Unreadable) == not @history.timeline.has(moment)
+  claim if fails timeline.Unreadable(reason) { @history.timeline.explains(reason, moment) }
+
   var damaged: DamagedValue? = none
   for (key, place) in @history.read_all(moment) {
     visit(key, @read_value(key, place)) catch DamagedValue(e) { damaged = damaged else e }

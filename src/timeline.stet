@@ -53,6 +53,18 @@ pub fn Timeline.latest(self) -> Int {
   if @moments.is_empty() { 0 } else { @moments[@moments.size - 1].number }
 }
 
+// True of the right refusal for a moment that isn't retained. If it was ever written, that names
+// the nearest retained moment on each side.
+pub spec fn Timeline.explains(self, reason: Unreadable, number: Int) -> Bool {
+  match reason {
+    :never_written => number < 1 or number > @latest()
+    :discarded(before, after) => (before else 0) < number < after
+      and @has(after)
+      and (if before is some(earlier) { @has(earlier) })
+      and every retained in @moments { not ((before else 0) < retained.number < after) }
+  }
+}
+
 // Returns a moment's index in `moments`.
 pub fn Timeline.find(self, number: Int) -> Int fails Unreadable {
   claim succeeds == @has(number)
@@ -60,15 +72,7 @@ pub fn Timeline.find(self, number: Int) -> Int fails Unreadable {
     0 <= result < @moments.size and @moments[result].number == number
   }
 
-  claim (fails Unreadable.never_written) == (number < 1 or number > @latest())
-
-  // A refusal names the nearest retained moment on each side.
-  claim if fails Unreadable.discarded(before, after) {
-    (before else 0) < number < after
-      and @has(after)
-      and (if before is some(earlier) { @has(earlier) })
-      and every retained in @moments { not ((before else 0) < retained.number < after) }
-  }
+  claim if fails Unreadable(reason) { @explains(reason, number) }
 
   if number < 1 or number > @latest() { fail Unreadable.never_written }
   index = @moments.partition_point(retained => retained.number < number)
