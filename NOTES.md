@@ -26,7 +26,8 @@ SPEC.md is a brief, so these were decided here. The owner may want them otherwis
 - Space is counted in cells of 64 bytes, and 64 more for each further GiB of budget. Each value,
   deletion, pin and moment takes whole cells. The 1T limit keeps a cell at 64K or less.
 - Two cells are kept for deletions, so a store that's full of current data can always delete a key,
-  unless pins or snapshots hold the space.
+  unless pins or snapshots hold the space. A batch may use them only if its puts change nothing. The
+  next put or pin has to free them again, and `plan` counts as it would.
 - A pin takes space, so it can cost another moment or be refused. A snapshot takes none.
 - A write that would change nothing prints `unchanged` and makes no moment. Pinning the same moment
   under the same name again does nothing.
