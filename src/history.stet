@@ -298,7 +298,11 @@ fn weigh(edit timeline: Timeline, catalog: Catalog, changed: Changed, index: Int
   }
 
   claim timeline.protected_records() == (old timeline).protected_records()
-  claim if 0 <= index < timeline.moments.size - 1 { is_weighed(timeline, catalog, index) }
+  claim every i in 0..timeline.moments.size - 1 {
+    if i == index or is_weighed(old timeline, catalog, i) { is_weighed(timeline, catalog, i) }
+  }
+
+  claim lists_every_version(changed, timeline, catalog)
 
   if index < 0 or index >= timeline.moments.size - 1 { return }
 
@@ -366,6 +370,7 @@ fn History.discard(edit self, index: Int) -> Discarded {
   proof catalog.thinning_keeps_the_rest(@catalog, old @catalog, around, kept, kept.size)
   @changed[around.after] = larger
   proof merged_changes_are_listed(@changed, @timeline, @catalog, old self, index)
+  proof others_stay_weighed(@timeline, @catalog, old self, index)
   weigh(edit @timeline, @catalog, @changed, index - 1)
   weigh(edit @timeline, @catalog, @changed, index)
   Discarded { number: around.moment, records }

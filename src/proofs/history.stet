@@ -43,3 +43,14 @@ proof fn merged_changes_are_listed(
 
   claim lists_every_version(changed, timeline, catalog)
 }
+
+// Giving up a moment only changes what its two neighbors would free.
+proof fn others_stay_weighed(timeline: Timeline, catalog: Catalog, was: History, index: Int) {
+  require 0 <= index < was.timeline.moments.size - 1
+  require timeline.moments == was.timeline.moments.without(index)
+  require catalog.is_thinned_from(was.catalog, was.timeline.neighbors(index))
+
+  claim every i in 0..timeline.moments.size - 1 {
+    i == index - 1 or i == index or is_weighed(timeline, catalog, i)
+  }
+}
