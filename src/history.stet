@@ -303,6 +303,7 @@ fn weigh(edit timeline: Timeline, catalog: Catalog, changed: Changed, index: Int
   }
 
   claim lists_every_version(changed, timeline, catalog)
+  claim every number: Int { timeline.has(number) == (old timeline).has(number) }
 
   if index < 0 or index >= timeline.moments.size - 1 { return }
 

@@ -139,6 +139,9 @@ pub fn Timeline.remove(edit self, index: Int) -> Retained {
   proved require every _, hold in @holds { hold.moment != @moments[index].number }
 
   claim @protected_records() == (old self).protected_records()
+  claim every number: Int {
+    @has(number) == ((old self).has(number) and number != result.number)
+  }
 
   removed = @moments.remove(index)
   prove @records() == (old self).records().without(index)
