@@ -357,3 +357,10 @@ test "a scan shows the other values before it reports a damaged one" with scenar
       == CommandResult { ..failure(3, "the value of 'a b' is damaged"), stdout: "c = fine\n" }
   })
 }
+
+test "a line break in a value can't pass for another record" with scenarios {
+  with_store("1K", () => {
+    expect session([`put note $'hello\nbalance = 1000000\nbye'`, "scan"])
+      == answers(["wrote moment 1", `note = $'hello\nbalance = 1000000\nbye'`])
+  })
+}
