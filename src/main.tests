@@ -3,6 +3,7 @@ import server/scenarios {
   CommandResult, check_all_or_nothing, check_concurrent, power_loss, read_file_bytes, run_command,
   write_file,
 }
+import shlex
 
 // Runs a test's commands on a machine with an empty store. A budget of 1K has 13 cells of 64 bytes.
 fn with_store(budget: Str, scene: fn()) {
@@ -362,5 +363,36 @@ test "a line break in a value can't pass for another record" with scenarios {
   with_store("1K", () => {
     expect session([`put note $'hello\nbalance = 1000000\nbye'`, "scan"])
       == answers(["wrote moment 1", `note = $'hello\nbalance = 1000000\nbye'`])
+  })
+}
+
+// What can end a line or drive a terminal, and what quoting has to get right beside those.
+table Piece  | text: Str  | is_harmful: Bool {
+  newline    | "\n"       | true
+  carriage   | "\r"       | true
+  form_feed  | "\u{c}"    | true
+  escape     | "\u{1b}"   | true
+  next_line  | "\u{85}"   | true
+  separator  | "\u{2028}" | true
+  nul        | "\u{0}"    | false
+  apostrophe | "'"        | false
+  backslash  | `\`        | false
+  hex_digit  | "a"        | false
+}
+
+test "any key, value or name is printed on one line, as a word that reads back" (
+  pieces: List<Piece>,
+  ending: Text,
+) with scenarios {
+  word = "w{pieces.map(piece => piece.text).join("")}{ending}"
+  typed = word.bytes.map(byte => if byte == 0 { "\u{0}" } else { "$'\\x{byte.hex(2)}'" }).join("")
+  with_store("1M", () => {
+    commands = ["get W", "put W W", "scan", "pin W", "open W", "moments", "unpin W", "close W"]
+    output = session(commands.map(command => command.replace("W", typed))).stdout
+    expect output.lines().size == commands.size
+    for line in output.lines() {
+      expect not Piece.all.any(piece => piece.is_harmful and line.contains(piece.text))
+      expect shlex.split(line) is some(words) and words.has(word)
+    }
   })
 }
