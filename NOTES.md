@@ -38,7 +38,9 @@ SPEC.md is a brief, so these were decided here. The owner may want them otherwis
   `clock` stops the session at a time in the future, or a second or more before the latest moment.
 - Pins and snapshots share one set of names, which can't begin with a digit or a sign.
 - Only `put` and `delete` can be in a batch. A batch that a script leaves open isn't written.
-- Keys and values are UTF-8 text on one line, and may be empty.
+- Keys and values are UTF-8 text, and may be empty. A line break is written as in bash, `$'a\nb'`.
+  Line breaks and other control characters, but for tab and NUL, are printed that way too, so each
+  record and each moment takes one line.
 - A damaged value can't be read, but the others can, and `put` replaces it. Damage to a key or to the
   file's structure makes the store refuse to open, and leaves the file as it is.
 - Every session needs permission to write the store, even one that only reads, since opening it

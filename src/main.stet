@@ -10,6 +10,7 @@ import ./record_file { Damaged }
 import ./script { Mistake }
 import ./session { Session }
 import ./store { DamagedValue, NoStore }
+import ./words
 
 // Only the last three of these put bytes in a file, and each is proved to stay within the budget.
 claim never uses files except [
@@ -23,6 +24,9 @@ claim never uses files except [
   record_file.RecordFile.recover,
   record_file.RecordFile.write,
 ]
+
+// The shell's plain quoting would print a line break as it is.
+claim never uses shlex.quote except [words.quote]
 
 // A versioned store that thins its readable past to fit a byte budget.
 type Action =
@@ -87,7 +91,7 @@ fn main() -> u8 {
       NoStore(_) => report(store_failed_code, "there's no store in that folder")
       Damaged(damaged) => report(store_failed_code, "the store is damaged: {damaged.part}")
       DamagedValue(damaged) =>
-        report(store_failed_code, "the value of {shlex.quote(damaged.key)} is damaged")
+        report(store_failed_code, "the value of {words.quote(damaged.key)} is damaged")
     }
   }
 }

@@ -3,7 +3,6 @@ import server/scenarios {
   CommandResult, check_all_or_nothing, check_concurrent, power_loss, read_file_bytes, run_command,
   write_file,
 }
-import shlex
 
 // Runs a test's commands on a machine with an empty store. A budget of 1K has 13 cells of 64 bytes.
 fn with_store(budget: Str, scene: fn()) {
@@ -380,19 +379,22 @@ table Piece  | text: Str  | is_harmful: Bool {
   hex_digit  | "a"        | false
 }
 
+fn in_hex(text: Str) -> Text { "$'{text.bytes.map(byte => "\\x{byte.hex(2)}").join("")}'" }
+
 test "any key, value or name is printed on one line, as a word that reads back" (
   pieces: List<Piece>,
   ending: Text,
 ) with scenarios {
   word = "w{pieces.map(piece => piece.text).join("")}{ending}"
-  typed = word.bytes.map(byte => if byte == 0 { "\u{0}" } else { "$'\\x{byte.hex(2)}'" }).join("")
+  typed = word.split('\u{0}').map(in_hex).join("\u{0}")
   with_store("1M", () => {
     commands = ["get W", "put W W", "scan", "pin W", "open W", "moments", "unpin W", "close W"]
     output = session(commands.map(command => command.replace("W", typed))).stdout
     expect output.lines().size == commands.size
     for line in output.lines() {
       expect not Piece.all.any(piece => piece.is_harmful and line.contains(piece.text))
-      expect shlex.split(line) is some(words) and words.has(word)
+      said = shlex.split(line.trim_prefix("refused: there's")) else panic("a quote is left open")
+      expect said.has(word) or line == "wrote moment 1"
     }
   })
 }

@@ -1,4 +1,4 @@
-import shlex
+import ./words { quote }
 
 expect parse("") is none and parse("  # a comment") is none
 expect parse(`put 'Ada L' "12 High St"  # moved`) == :put("Ada L", "12 High St")
@@ -18,5 +18,5 @@ expect parse([0xff]) fails Mistake { message: "the line isn't UTF-8" }
 expect parse("fetch a") fails Mistake { .. }
 
 test "a key and a value read back from the way that they're printed" (key: Text, value: Text) {
-  expect parse("put {shlex.quote(key)} {shlex.quote(value)}") == :put(key, value)
+  expect parse("put {quote(key)} {quote(value)}") == :put(key, value)
 }

@@ -1,10 +1,10 @@
 // Carries out a script's commands on an open store, and prints the answers.
-import shlex { quote }
 import time
 import ./history { Discarded }
 import ./script { Command, Mistake, Target }
 import ./store { Changes, DamagedValue, Full, NameProblem, Store, Usage }
 import ./timeline { Unreadable }
+import ./words { quote }
 
 pub type Session {
   store: Store,
