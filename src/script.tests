@@ -20,3 +20,8 @@ expect parse("fetch a") fails Mistake { .. }
 test "a key and a value read back from the way that they're printed" (key: Text, value: Text) {
   expect parse("put {quote(key)} {quote(value)}") == :put(key, value)
 }
+
+test "a line that can't be split isn't blamed on a quote alone" {
+  line = each(`put folder C:\`, `put a $'\xff'`)
+  expect parse(line) fails Mistake { message: "a quote is left open, or a backslash is misused" }
+}
