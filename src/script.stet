@@ -51,7 +51,7 @@ table Verb | form: Str {
 pub fn parse(line: [u8]) -> Command? {
   text = line.utf8() else fail Mistake { message: "the line isn't UTF-8" }
   words = shlex.split(text, skip_comments: true)
-    else fail Mistake { message: "a quote is left open" }
+    else fail Mistake { message: "a quote is left open, or a backslash is misused" }
   first = try words.first()
   verb = Verb.from_name(first)
     else fail Mistake { message: "the commands are {Verb.all.map(known => known.name).join(", ")}" }

@@ -13,7 +13,11 @@ expect parse("clock 2026-02-30") fails Mistake { .. }
 expect parse("put a b c") fails Mistake { message: "expected put KEY VALUE" }
 expect parse("get a at") fails Mistake { message: "expected get KEY [at MOMENT]" }
 expect parse("scan at 99999999999999999999") fails Mistake { message: "expected scan [at MOMENT]" }
-expect parse("put a 'b") fails Mistake { message: "a quote is left open" }
+
+expect parse("put a 'b") fails Mistake {
+  message: "a quote is left open, or a backslash is misused",
+}
+
 expect parse([0xff]) fails Mistake { message: "the line isn't UTF-8" }
 expect parse("fetch a") fails Mistake { .. }
 
