@@ -1,4 +1,6 @@
 // Carries out a script's commands on an open store, and prints the answers.
+import io
+import system { Stdout }
 import time
 import ./history { Discarded }
 import ./script { Command, Mistake, Target }
@@ -17,6 +19,11 @@ pub fn Session.new(take store: Store) -> Session { Session { store } }
 
 // A refusal is an answer like any other, and the session goes on after it.
 pub fn Session.run(edit self, command: Command) {
+  // Unless it fails with an `io.Error`, all that it printed has been delivered.
+  claim if not fails io.Error(_) {
+    after Console.print(_) returned _ { Stdout.flush returned :done }
+  }
+
   @carry_out(command) catch e {
     reason = match e {
       Unreadable(unreadable) => @explain(unreadable)
