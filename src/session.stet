@@ -29,12 +29,22 @@ pub fn Session.run(edit self, command: Command) {
       Unreadable(unreadable) => @explain(unreadable)
       Full(full) => "this needs {full.needed} bytes, and at most {full.possible} can be made free"
       NameProblem(problem) => explain_name(problem)
-      else => fail e
+      else => {
+        deliver_output()
+        fail e
+      }
     }
 
     Console.print("refused: {reason}")
     @has_refused = true
   }
+
+  deliver_output()
+}
+
+// Lost output ends the session, since its next command may give up what was just exported.
+fn deliver_output() {
+  if Stdout.flush() is :failed(reason) { fail io.Error { path: "standard output", reason } }
 }
 
 pub fn Session.is_in_batch(self) -> Bool { @batch is not none }
