@@ -339,3 +339,11 @@ test "creating a store where there is one writes nothing" {
   Fs.free_bytes = 0
   expect create("store", 2048) fails io.Error { reason: :exists, .. }
 }
+
+test "a write that the disk has no room for costs no history" {
+  var store = new_store(8192)
+  for value in 0..10 { _ = store.put("a", "{value}") }
+  Fs.free_bytes = 0
+  expect store.put("b", "x".repeat(6800)) fails io.Error { reason: :full, .. }
+  expect reopened(store).numbers().size == 10
+}
