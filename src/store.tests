@@ -347,3 +347,17 @@ test "a write that the disk has no room for costs no history" {
   expect store.put("b", "x".repeat(6800)) fails io.Error { reason: :full, .. }
   expect reopened(store).numbers().size == 10
 }
+
+test "however little room the disk has, a change is made or the moments stay" {
+  var store = new_store(1024)
+  for value in 0..each(1..7) { _ = store.put("a", "{value}") }
+  (numbers, text) = (store.numbers(), "x".repeat(60 * each(0..10)))
+  (disk_room, is_pin) = (each(0, 63, 64, 127, 128, 1024), each(false, true))
+  Fs.free_bytes = disk_room
+  {
+    if is_pin { _ = store.pin(text, numbers[0], Moment.epoch()) } else { _ = store.put("b", text) }
+  } catch e {
+    expect e is Full(_) or disk_room < 1024
+    expect reopened(store).numbers() == numbers
+  }
+}
