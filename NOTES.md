@@ -31,8 +31,9 @@ SPEC.md is a brief, so these were decided here. The owner may want them otherwis
 - A pin takes space, so it can cost another moment or be refused. A snapshot takes none.
 - A write that would change nothing prints `unchanged` and makes no moment. Pinning the same moment
   under the same name again does nothing.
-- Room is made in a commit of its own. So a kill or a disk error can leave moments discarded, with no
-  line printed, for a write that then wasn't made. `moments` shows what remains.
+- Room is made in a commit of its own. So a kill or a failing disk can leave moments discarded, with
+  no line printed, for a write that then wasn't made. `moments` shows what remains. A disk that's too
+  full for the file to grow fails the write before anything is given up.
 - Moments that tie are given up oldest first. The oldest moment's gap starts at the store's first write.
 - Each moment is at least a microsecond later than the one before, even if the clock has gone back.
   `clock` stops the session at a time in the future, or a second or more before the latest moment.

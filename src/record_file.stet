@@ -190,6 +190,16 @@ pub fn RecordFile.read_body(self, place: Place) -> List<u8>? {
   if prefix.checksum == place.checksum { prefix.body(bytes) } else { none }
 }
 
+// Takes from the disk now what the file will need when its records take `more_bytes` than they do.
+// It writes zeros, since a resize would only leave a hole. Recovery cuts off any that go unused.
+pub fn RecordFile.grow_for(self, more_bytes: Int) {
+  require more_bytes <= @free_bytes()
+
+  start = @layout.cell_offset(@cells.links.size)
+  end = @layout.cell_offset(@layout.cell_count) - (@free_bytes() - more_bytes)
+  if end > start { @write(start, List.filled(end - start, u8(0))) }
+}
+
 // Adds records that fit in `free_bytes`, and returns their places in the same order.
 pub fn RecordFile.add(edit self, records: [Record]) -> List<Place> {
   claim if succeeds {

@@ -380,7 +380,12 @@ fn Store.make_room(
   needed = records.sum(record => @file.cost(record))
   free = @file.free_bytes() - if may_use_reserve { 0 } else { @reserve() }
   discarded = thin(edit @history, needed, free, span)
-  if not discarded.is_empty() { @file.remove(discarded.flat_map(moment => moment.records)) }
+  if not discarded.is_empty() {
+    // If the disk is fuller than the budget, that has to come out before any history is gone.
+    @file.grow_for(needed - discarded.sum(moment => moment.bytes()))
+    @file.remove(discarded.flat_map(moment => moment.records))
+  }
+
   discarded
 }
 
