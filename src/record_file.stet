@@ -29,6 +29,7 @@ pub type RecordFile {
   stale_pages: Set<Int>,
 }
   claim @cells.limit == @layout.cell_count and @bitmap.size == @layout.bitmap_bytes
+  claim @layout.budget == @header.budget
   claim every method { @layout == old @layout }
 
   // A header is only written once all that came before it is on the disk. So it never points to
@@ -41,9 +42,17 @@ spec fn is_synced() -> Bool {
   io.File.sync returned _ and after io.File.write_at(_, _, _) returned _ { io.File.sync returned _ }
 }
 
+// True once one commit has added, or removed, all of these records.
+spec fn has_committed(places: [Place], are_added: Bool) -> Bool {
+  any RecordFile.commit(_, committed, were_added) returned _ {
+    committed == places and were_added == are_added
+  }
+}
+
 // Fails with `exists` if there's a file already.
 pub fn create(path: Path, budget: Budget) {
   claim before io.save_new(_, contents, _) { contents.size <= budget }
+  claim before Header.encode(saved) { saved.budget == budget }
   claim never uses files except [io.save_new]
 
   header = Header { budget }.encode()
@@ -211,6 +220,11 @@ pub fn RecordFile.add(edit self, records: [Record]) -> List<Place> {
     @free_bytes() == (old self).free_bytes() - result.sum(place => place.bytes)
   }
 
+  // They're all written before their one commit, so a crash can't leave only some of them.
+  claim before RecordFile.write_record(_, _) { RecordFile.commit never called }
+  claim RecordFile.commit.calls.size <= 1
+  claim if succeeds { has_committed(result, are_added: true) }
+
   var places = List<Place>()
   for index, each_record in records {
     invariant places.sum(place => place.bytes) == space_for_all(@layout, records[..index])
@@ -225,7 +239,7 @@ pub fn RecordFile.add(edit self, records: [Record]) -> List<Place> {
 
 pub fn RecordFile.remove(edit self, places: [Place]) {
   // A cell may be written over only once no crash can bring its record back.
-  claim before Cells.release(_, _) { RecordFile.commit returned _ }
+  claim before Cells.release(_, _) { has_committed(places, are_added: false) }
 
   // This rests on the check below, since no claim says that a place's chain is still its own.
   claim if succeeds {
@@ -273,6 +287,12 @@ fn RecordFile.write_record(edit self, record: Record) -> Place {
 fn RecordFile.commit(edit self, places: [Place], are_added: Bool) {
   // Both copies are written, so by the time that it returns, the first has been synced.
   claim if succeeds { RecordFile.write_header.calls.size == 2 }
+  claim if succeeds {
+    RecordFile.write_header(which: 0) returned _ and RecordFile.write_header(which: 1) returned _
+  }
+
+  // The header only switches to a bitmap that's finished.
+  claim before RecordFile.write_bitmap_page(_, _) { RecordFile.write_header never called }
 
   var changed_pages = Set<Int>()
   for place in places {
