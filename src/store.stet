@@ -25,6 +25,11 @@ pub type Store {
     every name, hold in old @history.timeline.holds { @hold_named(name) == hold }
   }
 
+  // Only the need for room costs any history.
+  claim every pub method except [write, pin] {
+    @history.timeline.moments == old @history.timeline.moments
+  }
+
   // No space leaks: the file's free bytes change by just what the index gains or loses.
   claim every method {
     if succeeds { @counted_bytes() == (old self).counted_bytes() }
@@ -131,6 +136,9 @@ pub fn Store.get(self, key: Str, moment: Int) -> Text? {
 pub fn Store.scan(self, moment: Int, visit: fn(Str, Str)) {
   claim (fails timeline.Unreadable) == not @history.timeline.has(moment)
   claim if fails timeline.Unreadable(reason) { @history.timeline.explains(reason, moment) }
+
+  // It never reads another key's record, or another moment's.
+  claim before Store.read_value(_, key, place) { @history.catalog.value_at(key, moment) == place }
 
   var damaged: DamagedValue? = none
   for (key, place) in @history.read_all(moment) {
@@ -259,12 +267,19 @@ pub fn Store.pin(edit self, name: Str, moment: Int, now: Moment) -> List<Discard
     @room() >= 0 and RecordFile.add returned _
   }
 
+  // It's refused only for a name that's taken, a moment that's gone, or a failure to make room.
+  claim if fails NameProblem(_) { (old self).hold_named(name) is not none }
+  claim if fails timeline.Unreadable(_) { not (old @history).timeline.has(moment) }
+  claim if fails Full(_) { Store.make_room failed Full(_) }
+
   if @history.timeline.holds.get(name) is some(Hold { moment: held, kind: :pin(_) }) {
     if held == moment { return [] }
   }
 
   (record, discarded) = @make_room_for_pin(name, moment, now)
-  @history.hold(name, Hold { moment, kind: :pin(@file.add([record])[0]) })
+  pinned = Hold { moment, kind: :pin(@file.add([record])[0]) }
+  @history.hold(name, pinned)
+  prove @hold_named(name) == pinned  // Without this, the search for the first claim is unsteady.
   discarded
 }
 
@@ -281,6 +296,10 @@ fn Store.make_room_for_pin(
   claim if succeeds {
     @room() >= record_file.space_for_all(@file.layout, [result.0])
   }
+
+  claim if fails NameProblem(_) { (old self).hold_named(name) is not none }
+  claim if fails timeline.Unreadable(_) { not (old @history).timeline.has(moment) }
+  claim if fails Full(_) { Store.make_room failed Full(_) }
 
   proof maps_go_by_entries()
 
@@ -305,6 +324,7 @@ fn Store.make_room_for_pin(
 }
 
 pub fn Store.unpin(edit self, name: Str) {
+  claim (fails NameProblem) == ((old self).hold_named(name)?.kind is not some(:pin(_)))
   claim if succeeds { @hold_named(name) is none and RecordFile.remove returned _ }
   claim every other, hold in old @history.timeline.holds {
     @hold_named(other) == hold or (other == name and hold.kind is :pin(_))
@@ -327,6 +347,7 @@ pub fn Store.open_snapshot(edit self, name: Str, moment: Int) {
 }
 
 pub fn Store.close_snapshot(edit self, name: Str) {
+  claim succeeds == ((old self).hold_named(name)?.kind is some(:snapshot))
   claim if succeeds { @hold_named(name) is none } else { identical(self, old self) }
   claim every other, hold in old @history.timeline.holds {
     @hold_named(other) == hold or (other == name and hold.kind is :snapshot)
