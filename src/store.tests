@@ -361,3 +361,10 @@ test "however little room the disk has, a change is made or the moments stay" {
     expect reopened(store).numbers() == numbers
   }
 }
+
+test "a scan with several damaged values names the first in the order of the keys" {
+  var store = new_store(1024)
+  for key in ["b", "a", "c"] { _ = store.put(key, "precious") }
+  Fs.files["store/history"] = Fs.files["store/history"].replace("precious", "previous")
+  expect store.values_at(3) fails DamagedValue { key: "a" }
+}
