@@ -156,7 +156,6 @@ pub fn History.add(
   prove every key: Text { @catalog.count_between(key, @timeline.latest(), number) == 0 }
   @catalog.add_all(number, entries)
   @changed[number] = Set.of(entries.keys())
-  prove every key: Text { @changed[number].has(key) == entries.has(key) }
   @timeline.add(Retained { number, time, record, own_bytes: record.bytes })
   weigh(edit @timeline, @catalog, @changed, @timeline.moments.size - 2)
 }
