@@ -8,7 +8,19 @@ SPEC.md is a brief, so these were decided here. The owner may want them otherwis
   beside the one that it replaces. What the file system adds, by rounding up to a block, isn't counted.
 - **Can the budget change?** No. It's set when the store is created.
 - **How long does a snapshot stay open?** Until it's closed or its session ends. A pin lasts until
-  it's removed. Sessions on one store take turns, so a long one keeps the others waiting.
+  it's removed. Sessions on one store take turns, so a long one keeps the others waiting. Piping
+  one session into another on the same store can wait forever. It could give up after a time instead.
+- **Is `1GB` a billion bytes?** No. KB, MB and GB count in 1,024s, like K, M and G, so `1GB` is 7% over
+  a host's decimal cap. Give such a cap in bytes, or as `1e9`. Those units could be refused instead.
+- **Should a larger budget always hold more?** Above 1G it doesn't, for small records. Cells grow to
+  bound the memory, so 1025M holds half as many as 1G, and 1T no more than 1G. The cell size could be
+  chosen at `create` instead.
+- **How many moments must it handle?** Tens of thousands were assumed. With many more, a large write
+  takes minutes (README.md has the figures). Mending that needs trees in place of the index's lists.
+- **Should a write spare moments that turn out not to be needed?** It doesn't. Small ones that were
+  chosen first still go when a bulky one after them would have been enough alone.
+- **Must it survive a bad disk sector?** It doesn't, so keep a backup. Both copies of the header are in
+  the first sector, and no command rescues a store that refuses to open.
 
 ## Rules that must always hold
 1. A moment that's still listed reads exactly as it did when it was written.
@@ -27,7 +39,8 @@ SPEC.md is a brief, so these were decided here. The owner may want them otherwis
   deletion, pin and moment takes whole cells. The 1T limit keeps a cell at 64K or less.
 - Two cells are kept for deletions, so a store that's full of current data can always delete a key,
   unless pins or snapshots hold the space. A batch may use them only if its puts change nothing. The
-  next put or pin has to free them again, and `plan` counts as it would.
+  next put or pin has to free them again, and `plan` counts as it would, so even `plan 0` can be
+  refused until then.
 - A pin takes space, so it can cost another moment or be refused. A snapshot takes none.
 - A write that would change nothing prints `unchanged` and makes no moment. Pinning the same moment
   under the same name again does nothing.
