@@ -15,6 +15,10 @@ fn with_store(budget: Str, scene: fn()) {
 fn lines(texts: [Text]) -> Text { texts.map(text => "{text}\n").join("") }
 fn session(commands: [Text]) -> CommandResult { run_command("run store", input: lines(commands)) }
 
+fn store_file() -> List<u8> {
+  read_file_bytes("store/history") else panic("the store is gone")
+}
+
 fn answers(texts: [Text], exit_code: Int = 0) -> CommandResult {
   CommandResult { exit_code, stdout: lines(texts) }
 }
@@ -311,7 +315,7 @@ fn expect_promises_kept(output: Str) -> List<Int> {
   expect numbers_after("wrote moment ", output).all(number => number <= retained[retained.size - 1])
   expect not numbers_after("discarded moment ", output).any(number => retained.has(number))
   for number in retained { expect session(["scan at {number}"]) == nth_scan(number) }
-  expect (read_file_bytes("store/history") else panic("the store is gone")).size <= 1600
+  expect store_file().size <= 1600
   retained
 }
 
@@ -351,8 +355,7 @@ test "a write lasts even if the store's creation was cut off at its last step" w
 test "a scan shows the other values before it reports a damaged one" with scenarios {
   with_store("1K", () => {
     _ = session(["put 'a b' precious", "put c fine"])
-    file = read_file_bytes("store/history") else panic("the store is gone")
-    write_file("store/history", file.replace("precious", "previous"))
+    write_file("store/history", store_file().replace("precious", "previous"))
     expect session(["scan"])
       == CommandResult { ..failure(3, "the value of 'a b' is damaged"), stdout: "c = fine\n" }
   })
@@ -396,5 +399,13 @@ test "any key, value or name is printed on one line, as a word that reads back" 
       said = shlex.split(line.trim_prefix("refused: there's")) else panic("a quote is left open")
       expect said.has(word) or line == "wrote moment 1"
     }
+  })
+}
+
+test "a budget of 1MB keeps the file within a million bytes" with scenarios {
+  with_store("1MB", () => {
+    written = session(List.filled_by(300, index => "put a {index.zero_pad(5000)}"))
+    expect written.exit_code == 0 and written.stdout.contains("discarded")
+    expect store_file().size <= 1_000_000
   })
 }
