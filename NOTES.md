@@ -10,8 +10,6 @@ SPEC.md is a brief, so these were decided here. The owner may want them otherwis
 - **How long does a snapshot stay open?** Until it's closed or its session ends. A pin lasts until
   it's removed. Sessions on one store take turns, so a long one keeps the others waiting. Piping
   one session into another on the same store can wait forever. It could give up after a time instead.
-- **Is `1GB` a billion bytes?** No. KB, MB and GB count in 1,024s, like K, M and G, so `1GB` is 7% over
-  a host's decimal cap. Give such a cap in bytes, or as `1e9`. Those units could be refused instead.
 - **Should a larger budget always hold more?** Above 1G it doesn't, for small records. Cells grow to
   bound the memory, so 1025M holds half as many as 1G, and 1T no more than 1G. The cell size could be
   chosen at `create` instead.
@@ -24,7 +22,8 @@ SPEC.md is a brief, so these were decided here. The owner may want them otherwis
 
 ## Rules that must always hold
 1. A moment that's still listed reads exactly as it did when it was written.
-2. The store never takes more bytes than its budget, even for an instant.
+2. The store never takes more bytes than the budget that I typed, even for an instant, with KB, MB, GB
+   and TB read in 1,000s.
 3. A pinned moment, an open snapshot and the latest moment are never given up.
 4. A write is refused only if giving up every other moment wouldn't make room, and a refused write
    costs me no history.
@@ -37,6 +36,8 @@ SPEC.md is a brief, so these were decided here. The owner may want them otherwis
 ## Other rules that a user would notice
 - Space is counted in cells of 64 bytes, and 64 more for each further GiB of budget. Each value,
   deletion, pin and moment takes whole cells. The 1T limit keeps a cell at 64K or less.
+- A size may also be in P, PB or PiB, which all count in 1,024s. A fraction of a byte is dropped, so
+  `1.1K` is 1,126 bytes.
 - Two cells are kept for deletions, so a store that's full of current data can always delete a key,
   unless pins or snapshots hold the space. A batch may use them only if its puts change nothing. The
   next put or pin has to free them again, and `plan` counts as it would, so even `plan 0` can be

@@ -9,6 +9,7 @@ import ./layout { Budget }
 import ./record_file { Damaged }
 import ./script { Mistake }
 import ./session { Session }
+import ./sizes
 import ./store { DamagedValue, NoStore }
 import ./words
 
@@ -28,13 +29,17 @@ claim never uses files except [
 // The shell's plain quoting would print a line break as it is.
 claim never uses shlex.quote except [words.quote]
 
+// A unit means the same wherever it's typed.
+claim never uses settings.SizeBase.parse_size except [sizes.parse]
+
 // A versioned store that thins its readable past to fit a byte budget.
 type Action =
   | create(store: cli.File, Create)          // make an empty store in this folder
   | run(store: cli.File, script: cli.File?)  // run a script, or else standard input, on a store
 
 data Create {
-  budget: Text,  // the most that the store may take, such as 4096, 64K or 2G
+  // the most that the store may take, such as 4096, 64K (in 1,024s) or 2GB (in 1,000s)
+  budget: Text,
 }
 
 Action is cli.Cli
@@ -51,7 +56,7 @@ fn report(code: u8, message: Str) -> u8 {
   io.report(code, "annals: {system.unquoted_line(message)}")
 }
 
-fn parse_budget(size: Str) -> Budget? { Budget.of(try settings.SizeBase.binary.parse_size(size)) }
+fn parse_budget(size: Str) -> Budget? { Budget.of(try sizes.parse(size)) }
 
 fn create(folder: Path, size: Str) -> u8 {
   budget =

@@ -90,7 +90,7 @@ test "a mistake ends the session at its line" with scenarios {
 
 test "each way of failing to start" with scenarios {
   with_store("1K", () => {
-    for size in ["1023", "2T", "lots"] {
+    for size in ["1023", "1KB", "2T", "lots"] {
       expect run_command("create other --budget {size}")
         == failure(2, "--budget has to be a size from 1K to 1T")
     }
@@ -407,6 +407,26 @@ test "a budget of 1MB keeps the file within a million bytes" with scenarios {
     written = session(List.filled_by(300, index => "put a {index.zero_pad(5000)}"))
     expect written.exit_code == 0 and written.stdout.contains("discarded")
     expect store_file().size <= 1_000_000
+  })
+}
+
+test "a store's usage and plans are in the bytes that were typed" with scenarios {
+  with_store("1MB", () => {
+    plans = ["995KB", "995K", "1.5mb", "1MiB", "1GB", "1G", "1TB"].map(size => "plan {size}")
+    needs = [1_018_880, 1_500_000, 1_048_576, 1_000_000_000, 1_073_741_824, 1_000_000_000_000]
+    expect session(["usage"] + plans) == answers(
+      ["1000000 bytes: 0 used, 995840 free, 4160 reserved", "nothing would be discarded"]
+        + needs.map(
+          bytes => "refused: this needs {bytes} bytes, and at most 995840 can be made free"
+        ),
+      1,
+    )
+  })
+}
+
+test "a budget of 1M is still 1,048,576 bytes" with scenarios {
+  with_store("1M", () => {
+    expect session(["usage"]) == answers(["1048576 bytes: 0 used, 1044224 free, 4352 reserved"])
   })
 }
 

@@ -1,7 +1,7 @@
 // The lines of a session's script. Words are quoted as in a shell, and # starts a comment.
-import settings
 import shlex
 import time
+import ./sizes
 
 // The name of a pin or a snapshot, which mustn't look like a moment's number.
 pub type Name = Text where it.size > 0 and it[0] is not ('0'..='9' | '+' | '-')
@@ -74,7 +74,7 @@ fn parse_operands(verb: Verb, operands: [Text]) -> Command? {
     (:close, [name]) => :close(parse_name(name))
     (:moments, []) => :moments
     (:usage, []) => :usage
-    (:plan, [size]) => :plan(try Size.of(try settings.SizeBase.binary.parse_size(size)))
+    (:plan, [size]) => :plan(try Size.of(try sizes.parse(size)))
     (:clock, ["now"]) => :clock(none)
     (:clock, [word]) => :clock(try parse_time(word))
     else => none
