@@ -26,6 +26,9 @@ claim never uses files except [
   record_file.RecordFile.write,
 ]
 
+// Whoever has the store may be waiting for this program, so no wait for it is longer than a day.
+claim before io.lock(_, wait, _) { wait <= 24h }
+
 // The shell's plain quoting would print a line break as it is.
 claim never uses shlex.quote except [words.quote]
 
