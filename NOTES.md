@@ -8,8 +8,7 @@ SPEC.md is a brief, so these were decided here. The owner may want them otherwis
   beside the one that it replaces. What the file system adds, by rounding up to a block, isn't counted.
 - **Can the budget change?** No. It's set when the store is created.
 - **How long does a snapshot stay open?** Until it's closed or its session ends. A pin lasts until
-  it's removed. Sessions on one store take turns, so a long one keeps the others waiting. Piping
-  one session into another on the same store can wait forever. It could give up after a time instead.
+  it's removed.
 - **Should a larger budget always hold more?** Above 1G it doesn't, for small records. Cells grow to
   bound the memory, so 1025M holds half as many as 1G, and 1T no more than 1G. The cell size could be
   chosen at `create` instead.
@@ -32,6 +31,7 @@ SPEC.md is a brief, so these were decided here. The owner may want them otherwis
 6. After a kill or a power cut, every write that was acknowledged is there, and any other is there
    whole or not at all.
 7. Giving up a moment frees exactly the bytes that the store said it would.
+8. Two sessions never have one store at once, and one that gives up waiting has changed nothing.
 
 ## Other rules that a user would notice
 - Space is counted in cells of 64 bytes, and 64 more for each further GiB of budget. Each value,

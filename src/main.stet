@@ -10,7 +10,7 @@ import ./record_file { Damaged }
 import ./script { Mistake }
 import ./session { Session }
 import ./sizes
-import ./store { DamagedValue, NoStore }
+import ./store { DamagedValue, InUse, NoStore }
 import ./words
 
 // Only the last three of these put bytes in a file, and each is proved to stay within the budget.
@@ -97,6 +97,7 @@ fn main() -> u8 {
       BadScript(bad) => report(mistake_code, bad.message)
       io.Error(error) => report(store_failed_code, "{error}")
       NoStore(_) => report(store_failed_code, "there's no store in that folder")
+      InUse(_) => report(store_failed_code, "the store is in use by another session")
       Damaged(damaged) => report(store_failed_code, "the store is damaged: {damaged.part}")
       DamagedValue(damaged) =>
         report(store_failed_code, "the value of {words.quote(damaged.key)} is damaged")

@@ -1,7 +1,7 @@
 // These tests run the real main on a simulated machine.
 import server/scenarios {
-  CommandResult, check_all_or_nothing, check_concurrent, power_loss, read_file_bytes, run_command,
-  write_file,
+  CommandResult, HostProcess, becomes_true, check_all_or_nothing, check_concurrent, power_loss,
+  read_file_bytes, run_command, start_command, write_file,
 }
 
 // Runs a test's commands on a machine with an empty store. A budget of 1K has 13 cells of 64 bytes.
@@ -491,4 +491,56 @@ test "a size is its number times its unit, however it's typed" (
   }
 
   expect_size(size, Int(i128(tenths) * unit.bytes / 10))
+}
+
+// Starts a session that writes a moment, and then keeps the store until its input is closed.
+fn start_holder() -> HostProcess {
+  holder = start_command("run store")
+  holder.type_text("put a held\n")
+  expect becomes_true(1s, () => holder.stdout() == "wrote moment 1\n")
+  holder
+}
+
+fn result_within(limit: Duration, process: HostProcess) -> CommandResult? {
+  exit_code = try process.wait_for_exit(limit)
+  CommandResult { exit_code, stdout: process.stdout(), stderr: process.stderr() }
+}
+
+fn in_use() -> CommandResult { failure(3, "the store is in use by another session") }
+
+test "run and create give up on a busy store after 30 seconds, and change nothing" with scenarios {
+  with_store("1K", () => {
+    _ = start_holder()
+    before = store_file()
+    waiter = start_command(each("run store", "create store --budget 2K"), piped_input: "put a 2\n")
+    expect result_within(29_990ms, waiter) is none
+    expect result_within(20ms, waiter) == in_use()
+    expect store_file() == before
+  })
+}
+
+test "run and create go on if the store comes free in time" with scenarios {
+  (command, outcome) = each(
+    ("run store", answers(["a = held"])),
+    ("create store --budget 2K", failure(3, `"store/history": it already exists`)),
+  )
+
+  with_store("1K", () => {
+    holder = start_holder()
+    waiter = start_command(command, piped_input: "get a\n")
+    expect result_within(each(1ms, 29_990ms), waiter) is none
+    if each(true, false) { holder.close_input() } else { holder.signal(:kill) }
+    expect result_within(1s, waiter) == outcome
+  })
+}
+
+test "a session that has the store keeps it as long as it likes" with scenarios {
+  with_store("1K", () => {
+    holder = start_holder()
+    expect result_within(48h, holder) is none
+    expect session(["put a other"]) == in_use()
+    holder.type_text("put a later\n")
+    holder.close_input()
+    expect result_within(1s, holder) == answers(["wrote moment 1", "wrote moment 2"])
+  })
 }

@@ -58,6 +58,9 @@ pub data Usage { budget: Int, used: Int, free: Int, reserved: Int }
 // The folder is missing, or `create` never finished in it.
 pub data NoStore {}
 
+// Another program had the store for all of the time that this one would wait.
+pub data InUse {}
+
 // The value's bytes in the file fail their checksum. Other values can still be read.
 pub data DamagedValue { key: Text }
 
@@ -66,18 +69,25 @@ pub type NameProblem = taken(Text) | unknown(Text) | no_such_pin(Text) | no_such
 
 fn file_in(folder: Path) -> Path { "{folder}/history" }
 
+pub const default_wait = 30s
+
+// Keeps other programs out until the result is dropped, however long that is.
+fn take_turn(folder: Path, wait: Duration) -> io.Lock {
+  io.lock("{folder}/", wait) catch io.Error { reason: :busy, .. } { fail InUse {} }
+}
+
 pub fn create(folder: Path, budget: Budget) {
   io.make_folders(folder)
-  _lock = io.lock("{folder}/")
+  _lock = take_turn(folder, default_wait)
 
   // Saving would refuse too, but might first put its temporary file beside a store that's full.
   if io.exists(file_in(folder)) { fail io.error(file_in(folder), :exists) }
   record_file.create(file_in(folder), budget)
 }
 
-// Waits until no other program has the store open.
-pub fn open(folder: Path) -> Store {
-  lock = io.lock("{folder}/") catch io.Error { reason: :missing, .. } { fail NoStore {} }
+// If another program has the store, this waits at most `wait` for it.
+pub fn open(folder: Path, wait: Duration = default_wait) -> Store {
+  lock = take_turn(folder, wait) catch io.Error { reason: :missing, .. } { fail NoStore {} }
   if not io.exists(file_in(folder)) { fail NoStore {} }
 
   var loader = Loader.new()
