@@ -59,5 +59,6 @@ SPEC.md is a brief, so these were decided here. The owner may want them otherwis
 - A damaged value can't be read, but the others can, and `put` replaces it. Damage to a key or to the
   file's structure makes the store refuse to open, and leaves the file as it is.
 - A scan names only the first of its keys whose value is damaged.
+- Sessions that wait for a store don't get it in the order that they came.
 - Every session needs permission to write the store, even one that only reads, since opening it
   finishes the recovery from any crash.

@@ -1,5 +1,5 @@
 // annals create STORE --budget SIZE
-// annals run STORE [SCRIPT]
+// annals run STORE [SCRIPT] [--wait SECONDS]
 import cli
 import io
 import settings
@@ -37,16 +37,25 @@ claim never uses settings.SizeBase.parse_size except [sizes.parse]
 
 // A versioned store that thins its readable past to fit a byte budget.
 type Action =
-  | create(store: cli.File, Create)          // make an empty store in this folder
-  | run(store: cli.File, script: cli.File?)  // run a script, or else standard input, on a store
+  // make an empty store in this folder
+  | create(store: cli.File, Create)
+  // run a script, or else standard input, on a store
+  | run(store: cli.File, script: cli.File?, Run)
 
 data Create {
   // the most that the store may take, such as 4096, 64K (in 1,024s) or 2GB (in 1,000s)
   budget: Text,
 }
 
+data Run {
+  wait: WaitSeconds = store.default_wait.seconds(),  // how long to wait if the store is in use
+}
+
+type WaitSeconds = Int where 0 <= it <= 86_400
+
 Action is cli.Cli
 Create is cli.Cli { budget as "--budget SIZE" }
+Run is cli.Cli { wait as "--wait SECONDS" }
 
 const refused_code = 1
 const mistake_code = 2
@@ -68,9 +77,9 @@ fn create(folder: Path, size: Str) -> u8 {
   0
 }
 
-fn run(folder: Path, script_file: Path?) -> u8 {
+fn run(folder: Path, script_file: Path?, wait: Duration) -> u8 {
   var lines = io.reader_or_stdin(script_file) catch e { fail BadScript { message: "{e}" } }
-  var session = Session.new(store.open(folder)), line_number = 0
+  var session = Session.new(store.open(folder, wait)), line_number = 0
   while (lines.read_line() catch e { fail BadScript { message: "{e}" } }) is some(line) {
     line_number += 1
     {
@@ -91,7 +100,8 @@ fn main() -> u8 {
   action = cli.read<Action>("annals") catch e { return cli.report(e) }
   match action {
     :create(folder, options) => create(folder.path(), options.budget)
-    :run(folder, script_file) => run(folder.path(), script_file?.path())
+    :run(folder, script_file, options) =>
+      run(folder.path(), script_file?.path(), Duration.from_seconds(options.wait))
   } catch e {
     match e {
       BadScript(bad) => report(mistake_code, bad.message)

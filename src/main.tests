@@ -544,3 +544,64 @@ test "a session that has the store keeps it as long as it likes" with scenarios 
     expect result_within(1s, holder) == answers(["wrote moment 1", "wrote moment 2"])
   })
 }
+
+test "--wait sets how long run waits" with scenarios {
+  seconds = each(1, 29, 31, 600)
+  with_store("1K", () => {
+    _ = start_holder()
+    waiter = start_command("run store --wait {seconds}", piped_input: "put a 2\n")
+    expect result_within(seconds * 1s - 10ms, waiter) is none
+    expect result_within(20ms, waiter) == in_use()
+  })
+}
+
+test "--wait 0 tries once" with scenarios {
+  with_store("1K", () => {
+    expect run_command("run store --wait 0", input: "get a\n") == answers(["a is absent"])
+    _ = start_holder()
+    expect result_within(1ms, start_command("run store --wait 0")) == in_use()
+  })
+}
+
+test "--wait takes only a whole number of seconds, up to a day" with scenarios {
+  with_store("1K", () => {
+    for value in ["86401", "-1", "1.5", "1e3", "5s", "soon", "''", "", "99999999999999999999"] {
+      refused = run_command("run store --wait {value}", input: "put a 0\n")
+      expect refused.exit_code == 2 and refused.stdout == "" and refused.stderr.contains("--wait")
+    }
+
+    expect run_command("run store --wait 86400", input: "put a 1\n") == answers(["wrote moment 1"])
+  })
+}
+
+type FewSeconds = Int where 0 <= it <= 4
+
+test "of several sessions that wait at once, each has its own turn or changes nothing" (
+  waits: [FewSeconds; 4],
+  held: FewSeconds,
+) with scenarios {
+  with_store("4K", () => {
+    holder = start_holder()
+    waiters = List.filled_by(waits.size, index => {
+      start_command("run store --wait {waits[index]}", piped_input: "put k{index} 1\n")
+    })
+
+    expect result_within(held * 1s + 100ms, holder) is none
+    holder.close_input()
+
+    var moments: List<Int> = [1], records: List<Text> = ["a = held"]
+    for index, waiter in waiters {
+      result = result_within(5s, waiter) else panic("it's still waiting")
+      if waits[index] <= held {
+        expect result == in_use()
+      } else {
+        expect result.exit_code == 0
+        moments.append(numbers_after("wrote moment ", result.stdout))
+        records.push("k{index} = 1")
+      }
+    }
+
+    expect moments.sorted() == List.filled_by(records.size, index => index + 1)
+    expect session(["scan"]) == answers(records)
+  })
+}
