@@ -29,6 +29,22 @@ claim never uses files except [
 // Whoever has the store may be waiting for this program, so no wait for it is longer than a day.
 claim before io.lock(_, wait, _) { wait <= 24h }
 
+// It waits once, for as long as the command line says, and for a lock that nobody else can share.
+claim before io.lock(_, _, _) { io.lock never called }
+
+claim before io.lock(_, wait, is_shared) {
+  not is_shared and any cli.read<Action>(_, _, _, _, _) returned action {
+    wait == match action {
+      :create(_, _) => 30s
+      :run(_, _, options) => options.wait * 1s
+    }
+  }
+}
+
+// The file is only made or opened once the wait has succeeded, so giving up changes nothing.
+claim before io.save_new(_, _, _) { io.lock returned _ }
+claim before io.open_to_write(_, _, _) { io.lock returned _ }
+
 // The shell's plain quoting would print a line break as it is.
 claim never uses shlex.quote except [words.quote]
 

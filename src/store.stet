@@ -73,6 +73,8 @@ pub const default_wait = 30s
 
 // Keeps other programs out until the result is dropped, however long that is.
 fn take_turn(folder: Path, wait: Duration) -> io.Lock {
+  claim (fails InUse) == (io.lock failed io.Error { reason: :busy, .. })
+
   io.lock("{folder}/", wait) catch io.Error { reason: :busy, .. } { fail InUse {} }
 }
 
