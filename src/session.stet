@@ -189,6 +189,19 @@ fn Session.now(self) -> Moment { @clock else Clock.now() }
 // A moment's time can't be corrected later, so a date that's out of order ends the session before
 // anything is written with it.
 fn Session.set_clock(edit self, clock: Moment?) {
+  // It never accepts a time in the future, or one that's a second or more before the latest moment.
+  claim if succeeds and clock is some(wanted) {
+    Clock.now called and not is_future(wanted) and not @is_too_early(wanted)
+  }
+
+  // It refuses no other, up to the year 10000, which no script can name. Later, sums are clamped.
+  claim if fails {
+    clock is some(wanted)
+      and (is_future(wanted) or @is_too_early(wanted) or wanted.seconds() >= year_10000_seconds)
+  }
+
+  claim @clock == if succeeds { clock } else { old @clock }
+
   if clock is some(wanted) {
     if wanted > Clock.now() { fail Mistake { message: "that time is in the future" } }
 
@@ -201,4 +214,14 @@ fn Session.set_clock(edit self, clock: Moment?) {
   }
 
   @clock = clock
+}
+
+const year_10000_seconds = 253_402_300_800
+
+spec fn is_future(wanted: Moment) -> Bool {
+  any Clock.now() returned now { wanted > now }
+}
+
+spec fn Session.is_too_early(self, wanted: Moment) -> Bool {
+  @store.history.timeline.moments.last() is some(latest) and latest.time - wanted >= 1s
 }
