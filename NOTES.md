@@ -1,23 +1,7 @@
 # Notes
 
 ## Open questions
-SPEC.md is a brief, so these were decided here. The owner may want them otherwise.
-
-- **Is the budget a limit on live data, or on the file?** On the file, at every instant, since the
-  host's cap is hard. So the store never makes a second copy of itself, and a new value has to fit
-  beside the one that it replaces. What the file system adds, by rounding up to a block, isn't counted.
-- **Can the budget change?** No. It's set when the store is created.
-- **How long does a snapshot stay open?** Until it's closed or its session ends. A pin lasts until
-  it's removed.
-- **Should a larger budget always hold more?** Above 1G it doesn't, for small records. Cells grow to
-  bound the memory, so 1025M holds half as many as 1G, and 1T no more than 1G. The cell size could be
-  chosen at `create` instead.
-- **How many moments must it handle?** Tens of thousands were assumed. With many more, a large write
-  takes minutes (README.md has the figures). Mending that needs trees in place of the index's lists.
-- **Should a write spare moments that turn out not to be needed?** It doesn't. Small ones that were
-  chosen first still go when a bulky one after them would have been enough alone.
-- **Must it survive a bad disk sector?** It doesn't, so keep a backup. Both copies of the header are in
-  the first sector, and no command rescues a store that refuses to open.
+None.
 
 ## Rules that must always hold
 1. A moment that's still listed reads exactly as it did when it was written.
@@ -34,8 +18,16 @@ SPEC.md is a brief, so these were decided here. The owner may want them otherwis
 8. Two sessions never have one store at once, and one that gives up waiting has changed nothing.
 
 ## Other rules that a user would notice
+- The budget limits the file, and not just the live data. So the store never makes a second copy of
+  itself, and a new value has to fit beside the one that it replaces. What the file system adds, by
+  rounding up to a block, isn't counted.
+- The budget is set when the store is created, and can't be changed.
 - Space is counted in cells of 64 bytes, and 64 more for each further GiB of budget. Each value,
   deletion, pin and moment takes whole cells. The 1T limit keeps a cell at 64K or less.
+- Since cells grow above 1G, to bound the memory, a larger budget needn't hold more small records.
+  1025M holds half as many as 1G, and 1T no more than 1G.
+- A store is meant for up to about 100,000 retained moments. That isn't enforced, but with many more,
+  a large write takes minutes (README.md has the figures).
 - A size may also be in P, PB or PiB, which all count in 1,024s. A fraction of a byte is dropped, so
   `1.1K` is 1,126 bytes.
 - Two cells are kept for deletions, so a store that's full of current data can always delete a key,
@@ -43,11 +35,14 @@ SPEC.md is a brief, so these were decided here. The owner may want them otherwis
   next put or pin has to free them again, and `plan` counts as it would, so even `plan 0` can be
   refused until then.
 - A pin takes space, so it can cost another moment or be refused. A snapshot takes none.
+- A snapshot lasts until it's closed or its session ends. A pin lasts until it's removed.
 - A write that would change nothing prints `unchanged` and makes no moment. Pinning the same moment
   under the same name again does nothing.
 - Room is made in a commit of its own. So a kill or a failing disk can leave moments discarded, with
   no line printed, for a write that then wasn't made. `moments` shows what remains. A disk that's too
   full for the file to grow fails the write before anything is given up.
+- Small moments that were chosen first still go when a bulky one follows, even if that would have
+  been enough alone.
 - Moments that tie are given up oldest first. The oldest moment's gap starts at the store's first write.
 - Each moment is at least a microsecond later than the one before, even if the clock has gone back.
   `clock` stops the session at a time in the future, or a second or more before the latest moment.
@@ -58,6 +53,8 @@ SPEC.md is a brief, so these were decided here. The owner may want them otherwis
   record and each moment takes one line.
 - A damaged value can't be read, but the others can, and `put` replaces it. Damage to a key or to the
   file's structure makes the store refuse to open, and leaves the file as it is.
+- A bad disk sector calls for a backup. Both copies of the header are in the first sector, and no
+  command rescues a store that refuses to open.
 - A scan names only the first of its keys whose value is damaged.
 - Sessions that wait for a store don't get it in the order that they came.
 - Every session needs permission to write the store, even one that only reads, since opening it
