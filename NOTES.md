@@ -7,7 +7,8 @@ None.
 1. A moment that's still listed reads exactly as it did when it was written.
 2. The store never takes more bytes than the budget that I typed, even for an instant, with KB, MB, GB
    and TB read in 1,000s.
-3. A pinned moment, an open snapshot and the latest moment are never given up.
+3. A pinned moment, an open snapshot and the latest moment are never given up. A revert never costs
+   me its FROM or its TO, even if it's killed midway.
 4. A write is refused only if giving up every other moment wouldn't make room, and a refused write
    costs me no history.
 5. If I ask for a discarded moment, I'm refused and told the nearest ones that remain. I never get
@@ -16,6 +17,8 @@ None.
    whole or not at all.
 7. Giving up a moment frees exactly the bytes that the store said it would.
 8. Two sessions never have one store at once, and one that gives up waiting has changed nothing.
+9. After a revert, each key that it put back reads exactly as at FROM, and every other key reads as
+   it did just before.
 
 ## Other rules that a user would notice
 - The budget limits the file, and not just the live data. So the store never makes a second copy of
@@ -56,6 +59,13 @@ None.
 - A bad disk sector calls for a backup. Both copies of the header are in the first sector, and no
   command rescues a store that refuses to open.
 - A scan names only the first of its keys whose value is damaged.
+- `history` and `diff` stop at the first damaged value that they need, after the lines that come
+  before it. `revert` needs each value that its `diff` would, even one that it would only delete, and
+  the present value of each key that differs. `diff` and `revert` don't need a value that hasn't
+  been rewritten or deleted between FROM and TO.
+- A pin or a snapshot may be named `under`. In `diff` and `revert`, that word starts a prefix only
+  when it's the last but one and isn't FROM, so `diff 3 under` compares moment 3 with that pin.
+- FROM and TO are protected only while their revert runs. The next write may give them up.
 - Sessions that wait for a store don't get it in the order that they came.
 - Every session needs permission to write the store, even one that only reads, since opening it
   finishes the recovery from any crash.
