@@ -120,6 +120,20 @@ pub fn History.read_all(self, moment: Int) -> List<(Str, Place)> fails timeline.
   @catalog.values_at(moment)
 }
 
+// Returns the index of each retained moment where a key has another record than at the one before.
+// The two records may still hold the same text.
+pub fn History.rewrites_of(self, key: Str) -> List<Int> {
+  versions = @catalog.keys.get(key) else return []
+  var found = List<Int>()
+  for index, retained in @timeline.moments {
+    if versions.value_at(retained.number) != versions.value_at(@timeline.number_before(index)) {
+      found.push(index)
+    }
+  }
+
+  found
+}
+
 // Adds the new latest moment. `record` is its own, and `entries` are what it changes. A deletion
 // has to be of a key that has a value.
 pub fn History.add(

@@ -638,3 +638,95 @@ test "of several sessions that wait at once, each has its own turn or changes no
     expect session(["scan"]) == answers(records)
   })
 }
+
+fn batch(changes: [Text]) -> List<Text> { ["begin"] + changes + ["commit"] }
+
+// Moment 2 is a bad import, and the three after it are good edits.
+fn import_badly() {
+  good: List<Text> = [
+    "put donor/ada '12 High Street'",
+    "put donor/bob '1 Quay Side'",
+    "put donor/cy ''",
+    "put donor/dee '7 Elm Row'",
+    "put gift/1 20",
+  ]
+
+  bad: List<Text> = [
+    "put donor/ada BAD", "put donor/bob BAD", "delete donor/cy", "put donor/dee BAD",
+    "put donor/eve BAD", "put gift/1 2000",
+  ]
+
+  edits: List<Text> = [
+    "clock 2026-02-03",
+    "put donor/bob '2 Quay Side'",
+    "clock 2026-02-04",
+    "put donor/dee '7 Elm Row'",
+    "clock 2026-02-05",
+    "put gift/2 35",
+  ]
+
+  _ = session(["clock 2026-01-05"] + batch(good) + ["pin before-import"])
+  _ = session(["clock 2026-02-02"] + batch(bad) + edits)
+}
+
+test "a key's history has a line for each moment that changed it" with scenarios {
+  with_store("4K", () => {
+    expect session(["history donor/ada"])
+      == answers(["donor/ada is absent at every retained moment"])
+    import_badly()
+    expect session(["history donor/dee", "history donor/cy", "history 'no one'"]) == answers([
+      "moment 1 at 2026-01-05T00:00:00.000Z: donor/dee = '7 Elm Row'",
+      "moment 2 at 2026-02-02T00:00:00.000Z: donor/dee = BAD",
+      "moment 4 at 2026-02-04T00:00:00.000Z: donor/dee = '7 Elm Row'",
+      "moment 1 at 2026-01-05T00:00:00.000Z: donor/cy = ''",
+      "moment 2 at 2026-02-02T00:00:00.000Z: donor/cy is absent",
+      "'no one' is absent at every retained moment",
+    ])
+  })
+}
+
+test "a history names the discarded moments that may have made a change" with scenarios {
+  with_store("1K", () => {
+    bulky = "put a {"x".repeat(300)}"
+    _ = session(["clock 2026-01-01", bulky, "put a 1", "pin two", "clock 2026-01-02", bulky])
+    expect session(["clock 2026-01-03", "delete a", "put b 1", "history a"]) == answers([
+      "wrote moment 4",
+      "discarded moment 3, freeing 448 bytes",
+      "wrote moment 5",
+      "moments 1 to 2, by 2026-01-01T00:00:00.000Z: a = 1",
+      "moments 3 to 4, by 2026-01-03T00:00:00.000Z: a is absent",
+    ])
+  })
+}
+
+// Leaves moments 1, 3 and 4, where `a` has the same text in two records.
+fn rewrite_unseen() {
+  _ = session(["clock 2026-01-01", "put a 1", "pin first", "put a {"x".repeat(250)}", "put a 1"])
+  expect session(["put b 1"])
+    == answers(["discarded moment 2, freeing 384 bytes", "wrote moment 4"])
+}
+
+test "the same text written again isn't in a history" with scenarios {
+  with_store("1K", () => {
+    rewrite_unseen()
+    expect session(["history a"]) == answers(["moment 1 at 2026-01-01T00:00:00.000Z: a = 1"])
+  })
+}
+
+fn damage(value: Str) {
+  write_file("store/history", store_file().replace(value, value.upper_ascii()))
+}
+
+test "a history stops the session at a damaged value of its key" with scenarios {
+  with_store("4K", () => {
+    _ = session(["clock 2026-01-01", "put a 1", "put a precious", "put a 3", "put b 4"])
+    damage("precious")
+    expect session(["history b", "history a", "get b"]) == CommandResult {
+      ..failure(3, "the value of a is damaged"),
+      stdout: lines([
+        "moment 4 at 2026-01-01T00:00:00.000Z: b = 4",
+        "moment 1 at 2026-01-01T00:00:00.000Z: a = 1",
+      ]),
+    }
+  })
+}

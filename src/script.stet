@@ -14,6 +14,7 @@ pub type Command =
   | delete(key: Text)
   | get(key: Text, Target)
   | scan(Target)
+  | history(key: Text)
   | begin
   | commit
   | abort
@@ -34,6 +35,7 @@ table Verb | form: Str {
   delete   | "delete KEY"
   get      | "get KEY [at MOMENT]"
   scan     | "scan [at MOMENT]"
+  history  | "history KEY"
   begin    | "begin"
   commit   | "commit"
   abort    | "abort"
@@ -65,6 +67,7 @@ fn parse_operands(verb: Verb, operands: [Text]) -> Command? {
     (:delete, [key]) => :delete(key)
     (:get, [key, ..]) => :get(key, try parse_target(operands[1..]))
     (:scan, _) => :scan(try parse_target(operands))
+    (:history, [key]) => :history(key)
     (:begin, []) => :begin
     (:commit, []) => :commit
     (:abort, []) => :abort

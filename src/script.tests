@@ -5,6 +5,9 @@ expect parse(`put 'Ada L' "12 High St"  # moved`) == :put("Ada L", "12 High St")
 expect parse("get at") == :get("at", :latest)
 expect parse("get at at 3") == :get("at", :number(3))
 expect parse("scan at 3") == :scan(:number(3))
+expect parse("history at") == :history("at")
+expect parse("history a at 3") fails Mistake { message: "expected history KEY" }
+expect parse("history") fails Mistake { message: "expected history KEY" }
 expect parse("pin audit at view") == :pin("audit", :named("view"))
 expect parse("open 2026") fails Mistake { .. } and parse("pin ''") fails Mistake { .. }
 expect parse("clock 1970-01-02") == :clock(Moment.from_seconds(86_400))

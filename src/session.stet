@@ -59,6 +59,7 @@ fn Session.carry_out(edit self, command: Command) {
     :delete(key) => @change(key, none)
     :get(key, target) => @get(key, target)
     :scan(target) => @scan(target)
+    :history(key) => @list_revisions(key)
     :begin => @batch = Changes()
     :commit => @write(@end_batch())
     :abort => _ = @end_batch()
@@ -128,14 +129,37 @@ fn Session.is_before_first_write(self, target: Target) -> Bool {
 
 fn Session.get(self, key: Str, target: Target) {
   value = if @is_before_first_write(target) { none } else { @store.get(key, @resolve(target)) }
-  if value is some(text) { print_value(key, text) } else { Console.print("{quote(key)} is absent") }
+  Console.print(reading(key, value))
 }
 
 fn Session.scan(self, target: Target) {
   if not @is_before_first_write(target) { @store.scan(@resolve(target), print_value) }
 }
 
-fn print_value(key: Str, value: Str) { Console.print("{quote(key)} = {quote(value)}") }
+fn print_value(key: Str, value: Str) { Console.print(reading(key, value)) }
+
+// How a key reads, as `get` answers.
+fn reading(key: Str, value: Str?) -> Text {
+  if value is some(text) { "{quote(key)} = {quote(text)}" } else { "{quote(key)} is absent" }
+}
+
+fn Session.list_revisions(self, key: Str) {
+  var has_any = false
+  @store.revisions(key, revision => {
+    when = if revision.earliest == revision.moment {
+      "moment {revision.moment} at"
+    } else {
+      "moments {revision.earliest} to {revision.moment}, by"
+    }
+
+    Console.print("{when} {time.format_ms(revision.time)}: {reading(key, revision.value)}")
+    has_any = true
+  })
+
+  if not has_any {
+    Console.print("{quote(key)} is absent at every retained moment")
+  }
+}
 
 fn Session.change(edit self, key: Str, value: Text?) {
   if edit @batch is some(batch) { batch[key] = value } else { @write(Map.of_pairs([(key, value)])) }

@@ -49,6 +49,10 @@ pub type Changes = Map<Text, Text?>
 // What a change did. `moment` is none if a write would have changed nothing.
 pub data Outcome { moment: Int?, discarded: List<Discarded> = [] }
 
+// A key reads as `value` at a retained moment, and didn't at the one before. The change was made at
+// one of the moments from `earliest` to `moment`, of which only the last is retained.
+pub data Revision { earliest: Int, moment: Int, time: Moment, value: Text? }
+
 // A change needs more bytes than would be free with every unprotected moment given up.
 pub data Full { needed: Int, possible: Int }
 
@@ -158,6 +162,20 @@ pub fn Store.scan(self, moment: Int, visit: fn(Str, Str)) {
   }
 
   if damaged is some(first) { fail first }
+}
+
+// Passes `visit` each change in how a key reads, oldest first.
+pub fn Store.revisions(self, key: Str, visit: fn(Revision)) {
+  var previous: Text? = none
+  for index in @history.rewrites_of(key) {
+    retained = @history.timeline.moments[index]
+    value = @get(key, retained.number)
+    if value == previous { continue }
+
+    earliest = @history.timeline.number_before(index) + 1
+    visit(Revision { earliest, moment: retained.number, time: retained.time, value })
+    previous = value
+  }
 }
 
 fn Store.read_value(self, key: Str, place: Place) -> Text {

@@ -167,6 +167,23 @@ fn write_both(edit store: Store, edit model: Model, sizes: [(Key, u8?)], seconds
   expect outcome.moment == model.copies.size
 }
 
+fn Model.text_at(self, key: Str, moment: Int) -> Text? { @copies[moment - 1].get(key)?.text }
+
+fn expect_revisions_alike(store: Store, model: Model, key: Str) {
+  var expected = List<Revision>(), found = List<Revision>()
+  for index, moment in model.retained {
+    before = model.retained.get(index - 1)
+    value = model.text_at(key, moment)
+    if value != (if before is some(earlier) { model.text_at(key, earlier) } else { none }) {
+      time = store.history.timeline.moments[index].time
+      expected.push(Revision { earliest: (before else 0) + 1, moment, time, value })
+    }
+  }
+
+  store.revisions(key, revision => found.push(revision))
+  expect found == expected
+}
+
 test "every retained moment reads as it was written, within the budget" (steps: List<Step>) {
   var store = new_store(model_budget), model = Model {}
   for step in steps {
@@ -190,6 +207,7 @@ test "every retained moment reads as it was written, within the budget" (steps: 
     expect store.usage().used == model.bytes_to_store(model.retained)
     expect store.numbers() == model.retained
     expect store.history.timeline.holds.size == model.pins.size + model.snapshots.size
+    for key in Key.all { expect_revisions_alike(store, model, key.text) }
     for index, values in model.copies {
       if model.retained.has(index + 1) {
         expect store.values_at(index + 1)
