@@ -81,6 +81,19 @@ pub fn Catalog.values_at(self, moment: Int) -> List<(Str, Place)> {
   found
 }
 
+// Returns each key with this prefix that has different records at two moments, in order.
+pub fn Catalog.rewritten_between(self, from: Int, to: Int, prefix: Str) -> List<Str> {
+  var found = List<Str>()
+  for key, versions in @keys {
+    if key.starts_with(prefix) and versions.value_at(from) != versions.value_at(to) {
+      found.push(key)
+    }
+  }
+
+  found.sort()
+  found
+}
+
 // Gives each of these keys a new version.
 pub fn Catalog.add_all(edit self, since: Int, entries: Map<Text, Entry>) {
   claim every key: Text, moment: Int {

@@ -706,10 +706,11 @@ fn rewrite_unseen() {
     == answers(["discarded moment 2, freeing 384 bytes", "wrote moment 4"])
 }
 
-test "the same text written again isn't in a history" with scenarios {
+test "the same text written again isn't a change" with scenarios {
   with_store("1K", () => {
     rewrite_unseen()
     expect session(["history a"]) == answers(["moment 1 at 2026-01-01T00:00:00.000Z: a = 1"])
+    expect session(["diff 1 3", "diff 1"]) == answers(["no differences", "+ b = 1"])
   })
 }
 
@@ -728,5 +729,84 @@ test "a history stops the session at a damaged value of its key" with scenarios 
         "moment 1 at 2026-01-01T00:00:00.000Z: a = 1",
       ]),
     }
+  })
+}
+
+test "a diff shows each key that differs, in either direction" with scenarios {
+  with_store("4K", () => {
+    import_badly()
+    expect session(["diff before-import 2 under donor/"]) == answers([
+      "- donor/ada = '12 High Street'",
+      "+ donor/ada = BAD",
+      "- donor/bob = '1 Quay Side'",
+      "+ donor/bob = BAD",
+      "- donor/cy = ''",
+      "- donor/dee = '7 Elm Row'",
+      "+ donor/dee = BAD",
+      "+ donor/eve = BAD",
+    ])
+
+    expect session(["diff 5 2"]) == answers([
+      "- donor/bob = '2 Quay Side'",
+      "+ donor/bob = BAD",
+      "- donor/dee = '7 Elm Row'",
+      "+ donor/dee = BAD",
+      "- gift/2 = 35",
+    ])
+
+    expect session(["diff 1 under donor/d", "diff 5", "diff 9 nobody"]) == answers(
+      ["no differences", "no differences", "refused: there's no such moment; the latest is 5"],
+      1,
+    )
+  })
+}
+
+test "a bad moment is refused as get refuses it, and FROM comes first" with scenarios {
+  (bad, also_bad) = (each("2", "9", "0", "nobody"), each("2", "9", "other"))
+  with_store("1K", () => {
+    expect session(["diff {bad}"]) == session(["get a at {bad}"])
+    rewrite_unseen()
+    refusal = session(["get a at {bad}"])
+    expect refusal.exit_code == 1
+    for moments in ["{bad}", "{bad} 1", "1 {bad}", "1 {bad} under z", "{bad} {also_bad}"] {
+      expect session(["diff {moments}"]) == refusal
+    }
+  })
+}
+
+test "a diff needs only the values that were rewritten or deleted" with scenarios {
+  with_store("4K", () => {
+    _ = session(["put b precious", "put a 1", "put a 2", each("put b 1", "delete b")])
+    damage("precious")
+    expect session(["diff 2 3", "diff 3 4 under a"])
+      == answers(["- a = 1", "+ a = 2", "no differences"])
+    expect session([each("diff 3 4", "diff 4 3"), "get a"])
+      == failure(3, "the value of b is damaged")
+  })
+}
+
+test "history and diff work in a full store, and change nothing" with scenarios {
+  with_store("1K", () => {
+    _ = session(["clock 2026-01-01", "put a 1", "pin first", "put b {"x".repeat(400)}"])
+    before = store_file()
+    expect session(["put c 1", "history a", "diff 2 1 under a", "diff 2 1"]) == answers(
+      [
+        "refused: this needs 128 bytes, and at most 0 can be made free",
+        "moment 1 at 2026-01-01T00:00:00.000Z: a = 1",
+        "no differences",
+        "- b = {"x".repeat(400)}",
+      ],
+      1,
+    )
+
+    expect store_file() == before
+  })
+}
+
+test "the commands that trace a mistake can't be in a batch" with scenarios {
+  with_store("1K", () => {
+    _ = session(["put a 1"])
+    expect session(batch(["put a 2", each("history a", "diff 1")]))
+      == failure(2, "line 3: only put and delete can come between begin and commit")
   })
 }

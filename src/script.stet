@@ -9,12 +9,16 @@ pub type Name = Text where it.size > 0 and it[0] is not ('0'..='9' | '+' | '-')
 // The moment that a command is about.
 pub type Target = latest | number(Int) | named(Name)
 
+// Two moments, and the prefix of the keys that are compared between them.
+pub data Comparison { from: Target, to: Target, prefix: Text }
+
 pub type Command =
   | put(key: Text, value: Text)
   | delete(key: Text)
   | get(key: Text, Target)
   | scan(Target)
   | history(key: Text)
+  | diff(Comparison)
   | begin
   | commit
   | abort
@@ -36,6 +40,7 @@ table Verb | form: Str {
   get      | "get KEY [at MOMENT]"
   scan     | "scan [at MOMENT]"
   history  | "history KEY"
+  diff     | "diff FROM [TO] [under PREFIX]"
   begin    | "begin"
   commit   | "commit"
   abort    | "abort"
@@ -68,6 +73,7 @@ fn parse_operands(verb: Verb, operands: [Text]) -> Command? {
     (:get, [key, ..]) => :get(key, try parse_target(operands[1..]))
     (:scan, _) => :scan(try parse_target(operands))
     (:history, [key]) => :history(key)
+    (:diff, _) => :diff(try parse_comparison(operands))
     (:begin, []) => :begin
     (:commit, []) => :commit
     (:abort, []) => :abort
@@ -87,13 +93,26 @@ fn parse_operands(verb: Verb, operands: [Text]) -> Command? {
 fn parse_target(words: [Text]) -> Target? {
   match words {
     [] => :latest
-    ["at", word] => if Name.of(word) is some(name) {
-      :named(name)
-    } else {
-      :number(try word.to_int())
-    }
+    ["at", word] => parse_moment(word)
     else => none
   }
+}
+
+// The number of words decides, since a pin may be named `under`.
+fn parse_comparison(words: [Text]) -> Comparison? {
+  (from, to, prefix) = match words {
+    [from] => (parse_moment(from), some(Target.latest), "")
+    [from, to] => (parse_moment(from), parse_moment(to), "")
+    [from, "under", prefix] => (parse_moment(from), some(Target.latest), prefix)
+    [from, to, "under", prefix] => (parse_moment(from), parse_moment(to), prefix)
+    else => return none
+  }
+
+  Comparison { from: try from, to: try to, prefix }
+}
+
+fn parse_moment(word: Str) -> Target? {
+  if Name.of(word) is some(name) { :named(name) } else { :number(try word.to_int()) }
 }
 
 fn parse_name(word: Str) -> Name {

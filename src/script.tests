@@ -24,6 +24,26 @@ expect parse("put a 'b") fails Mistake {
 expect parse([0xff]) fails Mistake { message: "the line isn't UTF-8" }
 expect parse("fetch a") fails Mistake { .. }
 
+test "a comparison's words are told apart by their number" {
+  (words, from, to, prefix) = each(
+    ("3", Target.number(3), Target.latest, ""),
+    ("audit -1", :named("audit"), :number(-1), ""),
+    ("3 under a/", :number(3), :latest, "a/"),
+    ("3 2 under ''", :number(3), :number(2), ""),
+    ("3 under", :number(3), :named("under"), ""),
+    ("under a", :named("under"), :named("a"), ""),
+    ("under under under under", :named("under"), :named("under"), "under"),
+  )
+
+  expect parse("diff {words}") == :diff(Comparison { from, to, prefix })
+}
+
+test "any other form of a comparison is a mistake" {
+  words =
+    each("", "''", "1x", "1 2x", "7 8 9", "1 2 under", "1 at 2", "1 under a b", "1 2 3 under a")
+  expect parse("diff {words}") fails Mistake { message: "expected diff FROM [TO] [under PREFIX]" }
+}
+
 test "a key and a value read back from the way that they're printed" (key: Text, value: Text) {
   expect parse("put {quote(key)} {quote(value)}") == :put(key, value)
 }

@@ -3,7 +3,7 @@ import io
 import system { Stdout }
 import time
 import ./history { Discarded }
-import ./script { Command, Mistake, Target }
+import ./script { Command, Comparison, Mistake, Target }
 import ./store { Changes, DamagedValue, Full, NameProblem, Store, Usage }
 import ./timeline { Unreadable }
 import ./words { quote }
@@ -60,6 +60,7 @@ fn Session.carry_out(edit self, command: Command) {
     :get(key, target) => @get(key, target)
     :scan(target) => @scan(target)
     :history(key) => @list_revisions(key)
+    :diff(comparison) => @diff(comparison)
     :begin => @batch = Changes()
     :commit => @write(@end_batch())
     :abort => _ = @end_batch()
@@ -122,6 +123,13 @@ fn Session.resolve(self, target: Target) -> Int {
   }
 }
 
+// If both moments are bad, the refusal is FROM's, even when TO is an unknown name.
+fn Session.resolve_both(self, comparison: Comparison) -> (Int, Int) {
+  from = @resolve(comparison.from)
+  _ = @store.history.timeline.find(from)
+  (from, @resolve(comparison.to))
+}
+
 // A store with no moments has no latest one to read, but its present is known to be empty.
 fn Session.is_before_first_write(self, target: Target) -> Bool {
   target is :latest and @store.latest() == 0
@@ -159,6 +167,18 @@ fn Session.list_revisions(self, key: Str) {
   if not has_any {
     Console.print("{quote(key)} is absent at every retained moment")
   }
+}
+
+fn Session.diff(self, comparison: Comparison) {
+  (from, to) = @resolve_both(comparison)
+  var has_any = false
+  @store.diff(from, to, comparison.prefix, difference => {
+    if difference.at_from is some(value) { Console.print("- {reading(difference.key, value)}") }
+    if difference.at_to is some(value) { Console.print("+ {reading(difference.key, value)}") }
+    has_any = true
+  })
+
+  if not has_any { Console.print("no differences") }
 }
 
 fn Session.change(edit self, key: Str, value: Text?) {

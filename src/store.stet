@@ -53,6 +53,9 @@ pub data Outcome { moment: Int?, discarded: List<Discarded> = [] }
 // one of the moments from `earliest` to `moment`, of which only the last is retained.
 pub data Revision { earliest: Int, moment: Int, time: Moment, value: Text? }
 
+// How a key reads at two moments.
+pub data Difference { key: Str, at_from: Text?, at_to: Text? }
+
 // A change needs more bytes than would be free with every unprotected moment given up.
 pub data Full { needed: Int, possible: Int }
 
@@ -175,6 +178,16 @@ pub fn Store.revisions(self, key: Str, visit: fn(Revision)) {
     earliest = @history.timeline.number_before(index) + 1
     visit(Revision { earliest, moment: retained.number, time: retained.time, value })
     previous = value
+  }
+}
+
+// Passes `visit` each key with this prefix that reads differently at two moments, in order.
+pub fn Store.diff<E>(self, from: Int, to: Int, prefix: Str, visit: fn(Difference) fails E) {
+  _ = @history.timeline.find(from)
+  _ = @history.timeline.find(to)
+  for key in @history.catalog.rewritten_between(from, to, prefix) {
+    difference = Difference { key, at_from: @get(key, from), at_to: @get(key, to) }
+    if difference.at_from != difference.at_to { visit(difference) }
   }
 }
 

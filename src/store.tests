@@ -38,6 +38,7 @@ type Step =
   | write(List<(Key, u8?)>, seconds: u16)
   | hold(name: Key, choice: u8, is_pin: Bool)
   | release(name: Key)
+  | diff(choices: (u8, u8), prefix: Key)
   | reopen
 
 // A value, and the moment that wrote it.
@@ -104,10 +105,12 @@ fn Model.forget(edit self, discarded: [Discarded], wanted_free: Int) {
   expect capacity - @bytes_to_store(@retained) >= wanted_free
 }
 
+fn Model.choose(self, choice: Int) -> Int { @retained[choice % @retained.size] }
+
 fn hold_both(edit store: Store, edit model: Model, name: Str, choice: Int, is_pin: Bool) {
   if model.retained.is_empty() or model.pins.has(name) or model.snapshots.has(name) { return }
 
-  moment = model.retained[choice % model.retained.size]
+  moment = model.choose(choice)
   model.snapshots[name] = moment
   if not is_pin { return store.open_snapshot(name, moment) }
 
@@ -184,6 +187,25 @@ fn expect_revisions_alike(store: Store, model: Model, key: Str) {
   expect found == expected
 }
 
+fn Model.differences(self, from: Int, to: Int, prefix: Str) -> List<(Text, Text?, Text?)> {
+  var found = List<(Text, Text?, Text?)>()
+  for key in Key.all.map(known => known.text).sorted() {
+    (at_from, at_to) = (@text_at(key, from), @text_at(key, to))
+    if key.starts_with(prefix) and at_from != at_to { found.push((key, at_from, at_to)) }
+  }
+
+  found
+}
+
+fn diff_both(store: Store, model: Model, choices: (u8, u8), prefix: Str) {
+  if model.retained.is_empty() { return }
+
+  (from, to) = (model.choose(choices.0), model.choose(choices.1))
+  var found = List<(Text, Text?, Text?)>()
+  store.diff(from, to, prefix, seen => found.push((seen.key, seen.at_from, seen.at_to)))
+  expect found == model.differences(from, to, prefix)
+}
+
 test "every retained moment reads as it was written, within the budget" (steps: List<Step>) {
   var store = new_store(model_budget), model = Model {}
   for step in steps {
@@ -194,6 +216,7 @@ test "every retained moment reads as it was written, within the budget" (steps: 
         if model.pins.swap_remove(name.text) is not none { store.unpin(name.text) }
         if model.snapshots.swap_remove(name.text) is not none { store.close_snapshot(name.text) }
       }
+      :diff(choices, prefix) => diff_both(store, model, choices, prefix.text)
       :reopen => {
         model.snapshots.clear()
         moments = copy store.history.timeline.moments
