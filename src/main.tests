@@ -763,13 +763,14 @@ test "a diff shows each key that differs, in either direction" with scenarios {
 
 test "a bad moment is refused as get refuses it, and FROM comes first" with scenarios {
   (bad, also_bad) = (each("2", "9", "0", "nobody"), each("2", "9", "other"))
+  verb = each("diff", "revert")
   with_store("1K", () => {
-    expect session(["diff {bad}"]) == session(["get a at {bad}"])
+    expect session(["{verb} {bad}"]) == session(["get a at {bad}"])
     rewrite_unseen()
     refusal = session(["get a at {bad}"])
     expect refusal.exit_code == 1
     for moments in ["{bad}", "{bad} 1", "1 {bad}", "1 {bad} under z", "{bad} {also_bad}"] {
-      expect session(["diff {moments}"]) == refusal
+      expect session(["{verb} {moments}"]) == refusal
     }
   })
 }
@@ -806,7 +807,141 @@ test "history and diff work in a full store, and change nothing" with scenarios 
 test "the commands that trace a mistake can't be in a batch" with scenarios {
   with_store("1K", () => {
     _ = session(["put a 1"])
-    expect session(batch(["put a 2", each("history a", "diff 1")]))
+    expect session(batch(["put a 2", each("history a", "diff 1", "revert 1")]))
       == failure(2, "line 3: only put and delete can come between begin and commit")
+    expect session(["scan"]) == answers(["a = 1"])
+  })
+}
+
+test "a revert undoes an import, and keeps the edits that followed it" with scenarios {
+  with_store("4K", () => {
+    import_badly()
+    kept = "kept donor/bob, which has changed since"
+    undo = "revert before-import 2 under donor/"
+    expect session(["clock 2026-02-09", undo, "scan", undo]) == answers([
+      kept,
+      "wrote moment 6",
+      "donor/ada = '12 High Street'",
+      "donor/bob = '2 Quay Side'",
+      "donor/cy = ''",
+      "donor/dee = '7 Elm Row'",
+      "gift/1 = 2000",
+      "gift/2 = 35",
+      kept,
+      "unchanged",
+    ])
+
+    expect session(["clock 2026-02-10", "revert 1 2", "diff before-import"]) == answers([
+      kept,
+      "wrote moment 7",
+      "- donor/bob = '1 Quay Side'",
+      "+ donor/bob = '2 Quay Side'",
+      "+ gift/2 = 35",
+    ])
+
+    expect session(["clock 2026-02-11", "revert before-import", "diff before-import"])
+      == answers(["wrote moment 8", "no differences"])
+    expect session(["history gift/2", "get donor/eve at 2"]) == answers([
+      "moment 5 at 2026-02-05T00:00:00.000Z: gift/2 = 35",
+      "moment 8 at 2026-02-11T00:00:00.000Z: gift/2 is absent",
+      "donor/eve = BAD",
+    ])
+  })
+}
+
+// Fills a 1K store with five moments, of which the first is the cheapest to give up.
+fn write_five() {
+  _ = session([
+    "clock 2026-01-05", "put ada one", "clock 2026-01-06", "put ada two", "clock 2026-01-07",
+    "put ada three", "clock 2026-03-01", "put ada four", "clock 2026-06-01", "put ada five",
+  ])
+}
+
+test "a revert gives up another moment in place of FROM" with scenarios {
+  with_store("1K", () => {
+    write_five()
+    expect session(["clock 2026-06-02", "plan 128", "revert 1", "moments"]) == answers([
+      "would discard moment 1, freeing 128 bytes",
+      "discarded moment 2, freeing 128 bytes",
+      "wrote moment 6",
+      "moment 1 at 2026-01-05T00:00:00.000Z, would free 128 bytes",
+      "moment 3 at 2026-01-07T00:00:00.000Z, would free 128 bytes",
+      "moment 4 at 2026-03-01T00:00:00.000Z, would free 128 bytes",
+      "moment 5 at 2026-06-01T00:00:00.000Z, would free 128 bytes",
+      "moment 6 at 2026-06-02T00:00:00.000Z, latest",
+    ])
+
+    gone = "refused: that moment was discarded; the nearest retained are 1 and 3"
+    expect session(["history ada", "diff 2 nobody", "revert 1 2"]) == answers(
+      [
+        "moment 1 at 2026-01-05T00:00:00.000Z: ada = one",
+        "moments 2 to 3, by 2026-01-07T00:00:00.000Z: ada = three",
+        "moment 4 at 2026-03-01T00:00:00.000Z: ada = four",
+        "moment 5 at 2026-06-01T00:00:00.000Z: ada = five",
+        "moment 6 at 2026-06-02T00:00:00.000Z: ada = one",
+        gone,
+        gone,
+      ],
+      1,
+    )
+  })
+}
+
+test "a revert that can't fit is refused, and costs nothing" with scenarios {
+  with_store("1K", () => {
+    write_five()
+    _ = session(["clock 2026-06-02", "revert 1"])
+    _ = session(["clock 2026-07-01"] + batch(["put ada {"a".repeat(250)}", "put bob one"]))
+    _ = session(["clock 2026-07-02"] + batch(["put ada six", "put bob two"]))
+    before = store_file()
+    expect session(["clock 2026-07-03", "revert 7 8", "moments", "diff 7 8 under b"]) == answers(
+      [
+        "refused: this needs 448 bytes, and at most 64 can be made free",
+        "moment 7 at 2026-07-01T00:00:00.000Z, would free 448 bytes",
+        "moment 8 at 2026-07-02T00:00:00.000Z, latest",
+        "- bob = one",
+        "+ bob = two",
+      ],
+      1,
+    )
+
+    expect store_file() == before
+    expect session(["history bob", "diff 7 8 9"]) == CommandResult {
+      ..failure(2, "line 2: expected diff FROM [TO] [under PREFIX]"),
+      stdout: lines([
+        "moments 1 to 7, by 2026-07-01T00:00:00.000Z: bob = one",
+        "moment 8 at 2026-07-02T00:00:00.000Z: bob = two",
+      ]),
+    }
+  })
+}
+
+test "a refused revert prints no kept line, and no longer protects FROM or TO" with scenarios {
+  with_store("1K", () => {
+    _ = session(["put a {"x".repeat(130)}"] + batch(["put a 2", "put b 2"]) + ["put b 3"])
+    expect session(["revert 1 2", "put c {"x".repeat(400)}"]) == answers(
+      [
+        "refused: this needs 256 bytes, and at most 128 can be made free",
+        "discarded moment 1, freeing 256 bytes",
+        "discarded moment 2, freeing 128 bytes",
+        "wrote moment 4",
+      ],
+      1,
+    )
+  })
+}
+
+test "the kept keys are quoted and in order, and come before the discards" with scenarios {
+  with_store("1K", () => {
+    _ = session(["put z 1"] + batch(["put c 2", "put 'b b' 2", "put a 2"]))
+    _ = session(["put c ''", "put 'b b' 3", "delete z"])
+    expect session(["revert 1 2", "scan"]).stdout.lines() == [
+      "kept 'b b', which has changed since",
+      "kept c, which has changed since",
+      "discarded moment 4, freeing 64 bytes",
+      "wrote moment 6",
+      "'b b' = 3",
+      "c = ''",
+    ]
   })
 }

@@ -19,6 +19,7 @@ pub type Command =
   | scan(Target)
   | history(key: Text)
   | diff(Comparison)
+  | revert(Comparison)
   | begin
   | commit
   | abort
@@ -41,6 +42,7 @@ table Verb | form: Str {
   scan     | "scan [at MOMENT]"
   history  | "history KEY"
   diff     | "diff FROM [TO] [under PREFIX]"
+  revert   | "revert FROM [TO] [under PREFIX]"
   begin    | "begin"
   commit   | "commit"
   abort    | "abort"
@@ -74,6 +76,7 @@ fn parse_operands(verb: Verb, operands: [Text]) -> Command? {
     (:scan, _) => :scan(try parse_target(operands))
     (:history, [key]) => :history(key)
     (:diff, _) => :diff(try parse_comparison(operands))
+    (:revert, _) => :revert(try parse_comparison(operands))
     (:begin, []) => :begin
     (:commit, []) => :commit
     (:abort, []) => :abort

@@ -36,12 +36,15 @@ test "a comparison's words are told apart by their number" {
   )
 
   expect parse("diff {words}") == :diff(Comparison { from, to, prefix })
+  expect parse("revert {words}") == :revert(Comparison { from, to, prefix })
 }
 
 test "any other form of a comparison is a mistake" {
   words =
     each("", "''", "1x", "1 2x", "7 8 9", "1 2 under", "1 at 2", "1 under a b", "1 2 3 under a")
-  expect parse("diff {words}") fails Mistake { message: "expected diff FROM [TO] [under PREFIX]" }
+  verb = each("diff", "revert")
+  message = "expected {verb} FROM [TO] [under PREFIX]"
+  expect parse("{verb} {words}") fails Mistake { message }
 }
 
 test "a key and a value read back from the way that they're printed" (key: Text, value: Text) {

@@ -4,7 +4,7 @@ import system { Stdout }
 import time
 import ./history { Discarded }
 import ./script { Command, Comparison, Mistake, Target }
-import ./store { Changes, DamagedValue, Full, NameProblem, Store, Usage }
+import ./store { Changes, DamagedValue, Full, NameProblem, Outcome, Store, Usage }
 import ./timeline { Unreadable }
 import ./words { quote }
 
@@ -61,6 +61,7 @@ fn Session.carry_out(edit self, command: Command) {
     :scan(target) => @scan(target)
     :history(key) => @list_revisions(key)
     :diff(comparison) => @diff(comparison)
+    :revert(comparison) => @revert(comparison)
     :begin => @batch = Changes()
     :commit => @write(@end_batch())
     :abort => _ = @end_batch()
@@ -185,8 +186,16 @@ fn Session.change(edit self, key: Str, value: Text?) {
   if edit @batch is some(batch) { batch[key] = value } else { @write(Map.of_pairs([(key, value)])) }
 }
 
-fn Session.write(edit self, changes: Changes) {
-  outcome = @store.write(changes, @now())
+fn Session.write(edit self, changes: Changes) { print_outcome(@store.write(changes, @now())) }
+
+fn Session.revert(edit self, comparison: Comparison) {
+  (from, to) = @resolve_both(comparison)
+  reverted = @store.revert(from, to, comparison.prefix, @now())
+  for key in reverted.kept { Console.print("kept {quote(key)}, which has changed since") }
+  print_outcome(reverted.outcome)
+}
+
+fn print_outcome(outcome: Outcome) {
   print_discarded(outcome.discarded)
   Console.print(if outcome.moment is some(number) { "wrote moment {number}" } else { "unchanged" })
 }

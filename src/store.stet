@@ -26,7 +26,7 @@ pub type Store {
   }
 
   // Only the need for room costs any history.
-  claim every pub method except [write, pin] {
+  claim every pub method except [write, revert, pin] {
     @history.timeline.moments == old @history.timeline.moments
   }
 
@@ -55,6 +55,10 @@ pub data Revision { earliest: Int, moment: Int, time: Moment, value: Text? }
 
 // How a key reads at two moments.
 pub data Difference { key: Str, at_from: Text?, at_to: Text? }
+
+// What a revert did. `kept` has the keys that it left alone because they've changed since, in
+// order.
+pub data Reverted { kept: List<Text>, outcome: Outcome }
 
 // A change needs more bytes than would be free with every unprotected moment given up.
 pub data Full { needed: Int, possible: Int }
@@ -297,6 +301,40 @@ fn Store.is_current(self, key: Str, value: Text?) -> Bool {
 
   current = @get(key, @latest()) catch DamagedValue(_) { return false }
   current == value
+}
+
+// Undoes what `diff` shows as one new moment, but for the keys that have changed since.
+pub fn Store.revert(edit self, from: Int, to: Int, prefix: Str, now: Moment) -> Reverted {
+  var changes = Changes(), kept = List<Text>()
+  @diff(from, to, prefix, difference => {
+    current = @get(difference.key, @latest())
+    if current == difference.at_to {
+      changes[difference.key] = difference.at_from
+    } else if current != difference.at_from {
+      kept.push(difference.key)
+    }
+  })
+
+  Reverted { kept, outcome: @write_keeping(from, to, changes, now) }
+}
+
+// The names of the snapshots that a revert holds. A script's names can't begin with a sign.
+const from_snapshot = "-from"
+const to_snapshot = "-to"
+
+// Like `write`, but it doesn't give up either of these moments.
+fn Store.write_keeping(edit self, from: Int, to: Int, changes: Changes, now: Moment) -> Outcome {
+  @history.hold(from_snapshot, Hold { moment: from, kind: :snapshot })
+  @history.hold(to_snapshot, Hold { moment: to, kind: :snapshot })
+  outcome = @write(changes, now) catch e {
+    @history.release(to_snapshot)
+    @history.release(from_snapshot)
+    fail e
+  }
+
+  @history.release(to_snapshot)
+  @history.release(from_snapshot)
+  outcome
 }
 
 // Protects a moment until it's unpinned, and returns what was given up to make room for the pin.
