@@ -945,3 +945,76 @@ test "the kept keys are quoted and in order, and come before the discards" with 
     ]
   })
 }
+
+test "a revert that needs a damaged value stops the session, having changed nothing"
+    with scenarios {
+  with_store("4K", () => {
+    for value in ["early", "wrong", "later"] {
+      _ = session(batch(["put a {value.first_bytes(1)}", "put b 1", "put c {value}"]))
+    }
+
+    _ = session(["put a w"])
+    damage(each("early", "wrong", "later"))
+    before = store_file()
+    expect session(["revert 1 2", "put d 1"]) == failure(3, "the value of c is damaged")
+    expect store_file() == before
+    expect session(["revert 1 2 under a"]) == answers(["wrote moment 5"])
+  })
+}
+
+test "a revert doesn't need a value that's the same record at FROM and TO" with scenarios {
+  with_store("4K", () => {
+    _ = session(["put b precious", "put a 1", "put b 'precious too'"])
+    damage("precious")
+    expect session(["revert 1 2", "get a"]) == answers(["wrote moment 4", "a is absent"])
+  })
+}
+
+// Fills a 1K store so that undoing moment 2 has to give up moment 3, though 1 and 2 are cheaper.
+fn fill_around_mistake() {
+  _ = session(
+    ["clock 2026-01-01"]
+      + batch(["put a 1", "put b 1"])
+      + batch(["put a 2", "put c 2"])
+      + ["put d 3", "clock 2026-01-02", "put d 4"]
+  )
+
+  expect session(["plan 192"]).stdout.starts_with("would discard moment 1,")
+}
+
+test "whatever fails, a revert is made whole or not at all, and costs neither FROM nor TO"
+    with scenarios {
+  with_store("1K", () => {
+    fill_around_mistake()
+    write_file("read", lines(["scan", "scan at 1", "scan at 2"]))
+    check_all_or_nothing("run store", input: "revert 1 2\n", reads: ["run store read"])
+  })
+}
+
+test "a revert that's cut off while it makes room leaves FROM and TO as they were" with scenarios {
+  with_store("1K", () => {
+    fill_around_mistake()
+    output = simulate(() => session(["revert 1 2"]).stdout)
+    power_loss()
+    expect session(["scan at 1", "scan at 2"])
+      == answers(["a = 1", "b = 1", "a = 2", "b = 1", "c = 2"])
+    if output.contains("wrote") {
+      expect output == lines(["discarded moment 3, freeing 128 bytes", "wrote moment 5"])
+      expect session(["scan"]) == answers(["a = 1", "b = 1", "d = 4"])
+    }
+  })
+}
+
+test "a revert and an edit at once act as if one ran after the other" with scenarios {
+  with_store("1K", () => {
+    fill_around_mistake()
+    write_reader()
+    check_concurrent(
+      "run store",
+      "run store",
+      reads: ["run store read"],
+      first_input: "clock 2026-02-01\nrevert 1 2\n",
+      second_input: "clock 2026-02-01\n{each("put a 5", "revert 1 2")}\n",
+    )
+  })
+}

@@ -39,6 +39,7 @@ type Step =
   | hold(name: Key, choice: u8, is_pin: Bool)
   | release(name: Key)
   | diff(choices: (u8, u8), prefix: Key)
+  | revert(choices: (u8, u8), prefix: Key, seconds: u16)
   | reopen
 
 // A value, and the moment that wrote it.
@@ -128,13 +129,19 @@ fn hold_both(edit store: Store, edit model: Model, name: Str, choice: Int, is_pi
 }
 
 fn write_both(edit store: Store, edit model: Model, sizes: [(Key, u8?)], seconds: Int) {
-  before = model.copies.last() else Map<Text, Value>()
-  now = Moment.from_seconds(seconds)
-  var changes = Changes(), values = copy before, reserve = 0
+  var changes = Changes()
   for (key, size) in sizes {
     changes[key.text] = size.map(bytes => "{seconds}".pad_end(bytes))
   }
 
+  _ = commit_both(edit store, edit model, changes, Moment.from_seconds(seconds))
+}
+
+type Answer = written(Outcome) | refused(Full)
+
+fn commit_both(edit store: Store, edit model: Model, changes: Changes, now: Moment) -> Answer {
+  before = model.copies.last() else Map<Text, Value>()
+  var values = copy before, reserve = 0
   for key, value in changes {
     if value is none { _ = values.swap_remove(key) }
     if value is some(text) and before.get(key)?.text != text {
@@ -145,19 +152,19 @@ fn write_both(edit store: Store, edit model: Model, sizes: [(Key, u8?)], seconds
 
   if values == before {
     expect store.write(changes, now) == Outcome { moment: none }
-    return
+    return :written(Outcome { moment: none })
   }
 
   needed = bytes_between(before, values)
   if model.refusal(needed, reserve) is some(Full { possible, .. }) {
-    file_before = io.read("store/history")
+    files_before = copy Fs.files
     if reserve > 0 {
       expect store.plan(needed, now) fails Full { needed, possible }
     }
 
     expect store.write(changes, now) fails Full { needed, possible }
-    expect io.read("store/history") == file_before
-    return
+    expect Fs.files == files_before
+    return :refused(Full { needed, possible })
   }
 
   // A plan is for a write that has a put.
@@ -168,6 +175,7 @@ fn write_both(edit store: Store, edit model: Model, sizes: [(Key, u8?)], seconds
   model.copies.push(values)
   model.retained.push(model.copies.size)
   expect outcome.moment == model.copies.size
+  :written(outcome)
 }
 
 fn Model.text_at(self, key: Str, moment: Int) -> Text? { @copies[moment - 1].get(key)?.text }
@@ -206,6 +214,49 @@ fn diff_both(store: Store, model: Model, choices: (u8, u8), prefix: Str) {
   expect found == model.differences(from, to, prefix)
 }
 
+// Returns the batch that a revert amounts to, and the keys that it keeps.
+fn Model.undoing(self, from: Int, to: Int, prefix: Str) -> (Changes, List<Text>) {
+  var changes = Changes(), kept = List<Text>()
+  for (key, at_from, at_to) in @differences(from, to, prefix) {
+    present = @text_at(key, @copies.size)
+    if present == at_to { changes[key] = at_from }
+    if present != at_to and present != at_from { kept.push(key) }
+  }
+
+  (changes, kept)
+}
+
+// A revert has to do just what its batch does to a twin of the store, with FROM and TO held open.
+fn revert_both(edit store: Store, edit model: Model, choices: (u8, u8), prefix: Str, seconds: Int) {
+  if model.retained.is_empty() { return }
+
+  (from, to) = (model.choose(choices.0), model.choose(choices.1))
+  (changes, kept) = model.undoing(from, to, prefix)
+  now = Moment.from_seconds(seconds)
+  file_before = io.read("store/history")
+  io.make_folders("twin")
+  io.save("twin/history", file_before)
+  var twin = open("twin")
+  (model.snapshots["from"], model.snapshots["to"]) = (from, to)
+  for name, moment in model.snapshots { twin.open_snapshot(name, moment) }
+
+  match commit_both(edit twin, edit model, changes, now) {
+    :written(outcome) => {
+      expect store.revert(from, to, prefix, now) == Reverted { kept, outcome }
+      expect store.history.timeline.moments.map(retained => retained.time)
+        == twin.history.timeline.moments.map(retained => retained.time)
+    }
+    :refused(Full { needed, possible }) => {
+      expect store.revert(from, to, prefix, now) fails Full { needed, possible }
+      expect io.read("store/history") == file_before
+    }
+  }
+
+  for name in ["from", "to"] { _ = model.snapshots.swap_remove(name) }
+  _ = take twin
+  io.remove_tree("twin")
+}
+
 test "every retained moment reads as it was written, within the budget" (steps: List<Step>) {
   var store = new_store(model_budget), model = Model {}
   for step in steps {
@@ -217,6 +268,8 @@ test "every retained moment reads as it was written, within the budget" (steps: 
         if model.snapshots.swap_remove(name.text) is not none { store.close_snapshot(name.text) }
       }
       :diff(choices, prefix) => diff_both(store, model, choices, prefix.text)
+      :revert(choices, prefix, seconds) =>
+        revert_both(edit store, edit model, choices, prefix.text, seconds)
       :reopen => {
         model.snapshots.clear()
         moments = copy store.history.timeline.moments
@@ -408,4 +461,22 @@ test "a scan with several damaged values names the first in the order of the key
   for key in ["b", "a", "c"] { _ = store.put(key, "precious") }
   Fs.files["store/history"] = Fs.files["store/history"].replace("precious", "previous")
   expect store.values_at(3) fails DamagedValue { key: "a" }
+}
+
+test "a revert goes by how a key reads at FROM, at TO and now" {
+  var store = new_store(4096)
+  readings: List<Text?> = [none, "", "1", "2"]
+  (at_from, at_to, present) = (each(readings), each(readings), each(readings))
+  for index, value in [at_from, at_to, present] {
+    // The write in between gives the key a new record, even for the same text.
+    _ = store.put("a", "between")
+    _ = store.write(Map.of_pairs([("a", value), ("other", some("{index}"))]), Moment.epoch())
+  }
+
+  reverted = store.revert(2, 4, "a", Moment.epoch())
+  is_put_back = at_from != at_to and present == at_to
+  is_kept = at_from != at_to and present != at_to and present != at_from
+  expect reverted.kept.size == Int(is_kept) and (reverted.outcome.moment == 7) == is_put_back
+  expect store.get("a", store.latest()) == if is_put_back { at_from } else { present }
+  expect store.get("other", store.latest()) == "2"
 }
