@@ -480,3 +480,23 @@ test "a revert goes by how a key reads at FROM, at TO and now" {
   expect store.get("a", store.latest()) == if is_put_back { at_from } else { present }
   expect store.get("other", store.latest()) == "2"
 }
+
+// Generated steps seldom reach a revert that has to thin, so this tries each one in a full store.
+test "in a full store, a revert between any two moments does what its batch would" {
+  var store = new_store(model_budget), model = Model {}
+  size = each(10, 100, 200)
+  for seconds in 0..12 {
+    key = Key.all[seconds % 3]
+    value: u8? = if seconds % 5 == 4 { none } else if key is :a { u8(size) } else { 1 }
+    write_both(edit store, edit model, [(key, value)], seconds * seconds)
+  }
+
+  choices = (u8(each(0..model.retained.size)), u8(each(0..model.retained.size)))
+  revert_both(edit store, edit model, choices, "", 200)
+  expect store.numbers() == model.retained
+  for moment in model.retained {
+    for key in Key.all {
+      expect store.get(key.text, moment) == model.text_at(key.text, moment)
+    }
+  }
+}
