@@ -81,10 +81,28 @@ pub fn Catalog.values_at(self, moment: Int) -> List<(Str, Place)> {
   found
 }
 
+// True of a key with this prefix that has different records at two moments.
+pub spec fn Catalog.is_rewritten(self, key: Str, from: Int, to: Int, prefix: Str) -> Bool {
+  key.starts_with(prefix) and @value_at(key, from) != @value_at(key, to)
+}
+
 // Returns each key with this prefix that has different records at two moments, in order.
 pub fn Catalog.rewritten_between(self, from: Int, to: Int, prefix: Str) -> List<Str> {
+  claim every key in result { @is_rewritten(key, from, to, prefix) }
+  claim every key: Text {
+    not @is_rewritten(key, from, to, prefix) or any listed in result { listed == key }
+  }
+
+  claim every i in 1..result.size { result[i - 1] < result[i] }
+
   var found = List<Str>()
   for key, versions in @keys {
+    invariant every listed in found {
+      not _rest.has(listed) and @is_rewritten(listed, from, to, prefix)
+    }
+
+    invariant found.all_distinct(listed => listed)
+
     if key.starts_with(prefix) and versions.value_at(from) != versions.value_at(to) {
       found.push(key)
     }

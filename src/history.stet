@@ -120,9 +120,21 @@ pub fn History.read_all(self, moment: Int) -> List<(Str, Place)> fails timeline.
   @catalog.values_at(moment)
 }
 
+// Returns each key with this prefix that has different records at two moments, in order.
+pub fn History.rewritten_between(self, from: Int, to: Int, prefix: Str) -> List<Str> {
+  _ = @timeline.find(from)
+  _ = @timeline.find(to)
+  @catalog.rewritten_between(from, to, prefix)
+}
+
 // Returns the index of each retained moment where a key has another record than at the one before.
 // The two records may still hold the same text.
 pub fn History.rewrites_of(self, key: Str) -> List<Int> {
+  claim result == range_list(0, @timeline.moments.size).filter(index => {
+    @catalog.value_at(key, @timeline.moments[index].number)
+      != @catalog.value_at(key, @timeline.number_before(index))
+  })
+
   versions = @catalog.keys.get(key) else return []
   var found = List<Int>()
   for index, retained in @timeline.moments {

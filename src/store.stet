@@ -114,11 +114,23 @@ pub fn Store.latest(self) -> Int { @history.timeline.latest() }
 
 spec fn Store.hold_named(self, name: Str) -> Hold? { @history.timeline.holds.get(name) }
 
+spec fn Store.has_both(self, from: Int, to: Int) -> Bool {
+  @history.timeline.has(from) and @history.timeline.has(to)
+}
+
 // Since `earlier`, it has given up just these moments.
 spec fn Store.has_given_up(self, discarded: [Discarded], earlier: Store) -> Bool {
   every number: Int {
     discarded.any(gone => gone.number == number)
       == (earlier.history.timeline.has(number) and not @history.timeline.has(number))
+  }
+}
+
+// Since `earlier`, this key has been given a value, deleted or left alone, as `changes` says.
+spec fn Store.has_applied(self, changes: Changes, key: Str, earlier: Store) -> Bool {
+  match changes.get(key) {
+    some(value) => (@history.current(key) is none) == (value is none)
+    none => @history.current(key) == earlier.history.current(key)
   }
 }
 
@@ -186,13 +198,23 @@ pub fn Store.revisions(self, key: Str, visit: fn(Revision)) {
 }
 
 // Passes `visit` each key with this prefix that reads differently at two moments, in order.
-pub fn Store.diff<E>(self, from: Int, to: Int, prefix: Str, visit: fn(Difference) fails E) {
-  _ = @history.timeline.find(from)
-  _ = @history.timeline.find(to)
-  for key in @history.catalog.rewritten_between(from, to, prefix) {
-    difference = Difference { key, at_from: @get(key, from), at_to: @get(key, to) }
-    if difference.at_from != difference.at_to { visit(difference) }
+pub fn Store.diff(self, from: Int, to: Int, prefix: Str, visit: fn(Difference)) {
+  claim (fails timeline.Unreadable) == not @has_both(from, to)
+
+  // It reads only the keys that were rewritten or deleted, and only at these two moments.
+  claim before Store.get(_, key, moment) {
+    @history.catalog.is_rewritten(key, from, to, prefix) and (moment == from or moment == to)
   }
+
+  for key in @history.rewritten_between(from, to, prefix) {
+    if @compare(key, from, to) is some(difference) { visit(difference) }
+  }
+}
+
+// Returns none if the key reads the same at both moments, as two records can.
+fn Store.compare(self, key: Str, from: Int, to: Int) -> Difference? {
+  (at_from, at_to) = (@get(key, from), @get(key, to))
+  if at_from == at_to { none } else { Difference { key, at_from, at_to } }
 }
 
 fn Store.read_value(self, key: Str, place: Place) -> Text {
@@ -206,13 +228,10 @@ pub fn Store.write(edit self, changes: Changes, now: Moment) -> Outcome {
   // Afterward each key that was put has a value, each that was deleted has none, and no other
   // differs.
   claim every key: Text {
-    if succeeds {
-      match changes.get(key) {
-        some(value) => (@history.current(key) is none) == (value is none)
-        none => @history.current(key) == (old @history).current(key)
-      }
-    }
+    if succeeds { @has_applied(changes, key, old self) }
   }
+
+  claim identical(@history.timeline.holds, old @history.timeline.holds)
 
   // A moment is only acknowledged once its records have been committed.
   claim if succeeds and result.moment is some(written) {
@@ -305,17 +324,104 @@ fn Store.is_current(self, key: Str, value: Text?) -> Bool {
 
 // Undoes what `diff` shows as one new moment, but for the keys that have changed since.
 pub fn Store.revert(edit self, from: Int, to: Int, prefix: Str, now: Moment) -> Reverted {
-  var changes = Changes(), kept = List<Text>()
-  @diff(from, to, prefix, difference => {
-    current = @get(difference.key, @latest())
-    if current == difference.at_to {
-      changes[difference.key] = difference.at_from
-    } else if current != difference.at_from {
-      kept.push(difference.key)
-    }
-  })
+  // However it ends, it hasn't cost FROM or TO.
+  claim if (old self).has_both(from, to) { @has_both(from, to) }
+  claim if succeeds { @has_given_up(result.outcome.discarded, old self) }
+  claim identical(@history.timeline.holds, old @history.timeline.holds)
 
+  // It only touches keys that differ, and leaves each of those with a value just if FROM has one.
+  claim every key: Text {
+    if succeeds and @history.current(key) != (old @history).current(key) {
+      (old @history).catalog.is_rewritten(key, from, to, prefix)
+        and (@history.current(key) is none) == ((old @history).catalog.value_at(key, from) is none)
+    }
+  }
+
+  // What it writes is just the batch that undoes the difference.
+  claim before Store.write(_, changes, _) {
+    any Store.undoing(_, first, second, under) returned batch {
+      first == from and second == to and under == prefix and identical(batch.0, changes)
+    }
+  }
+
+  claim if succeeds { Store.write returned _ }
+
+  (changes, kept) = @undoing(from, to, prefix)
   Reverted { kept, outcome: @write_keeping(from, to, changes, now) }
+}
+
+// Returns the batch that a revert writes, and the keys that it keeps.
+fn Store.undoing(self, from: Int, to: Int, prefix: Str) -> (Changes, List<Text>) {
+  claim (fails timeline.Unreadable) == not @has_both(from, to)
+  claim if succeeds {
+    every key, value in result.0 { @may_put_back(key, value, from, to, prefix) }
+  }
+
+  claim if succeeds {
+    every key in result.1 { reads_differently(key, to, @latest()) }
+  }
+
+  // No key is passed over unless FROM already reads like TO, or like the present.
+  claim every key: Text {
+    if succeeds and @history.catalog.is_rewritten(key, from, to, prefix) {
+      result.0.has(key) or result.1.has(key) or @needs_no_undoing(key, from, to)
+    }
+  }
+
+  // It doesn't read a key that has one record at both moments.
+  claim before Store.get(_, key, _) { @history.catalog.is_rewritten(key, from, to, prefix) }
+
+  var changes = Changes(), kept = List<Text>()
+  keys = @history.rewritten_between(from, to, prefix)
+  for index, key in keys {
+    invariant every done, value in changes { @may_put_back(done, value, from, to, prefix) }
+    invariant every done in kept { reads_differently(done, to, @latest()) }
+    invariant every i in 0..index {
+      changes.has(keys[i]) or kept.has(keys[i]) or @needs_no_undoing(keys[i], from, to)
+    }
+
+    difference = @compare(key, from, to) else continue
+    current = @get(key, @latest())
+    if current == difference.at_to {
+      changes[key] = difference.at_from
+    } else if current != difference.at_from {
+      kept.push(key)
+    }
+  }
+
+  (changes, kept)
+}
+
+// The value is what was read at FROM, and the key still reads as it did at TO.
+spec fn Store.may_put_back(self, key: Str, value: Text?, from: Int, to: Int, prefix: Str) -> Bool {
+  @history.catalog.is_rewritten(key, from, to, prefix)
+    and (value is none) == (@history.catalog.value_at(key, from) is none)
+    and was_read(key, from, value)
+    and reads_alike(key, to, @latest())
+}
+
+spec fn Store.needs_no_undoing(self, key: Str, from: Int, to: Int) -> Bool {
+  reads_alike(key, from, to) or reads_alike(key, from, @latest())
+}
+
+spec fn was_read(key: Str, moment: Int, value: Text?) -> Bool {
+  Store.get(key: key, moment: moment) returned value
+}
+
+spec fn reads_alike(key: Str, first: Int, second: Int) -> Bool {
+  any Store.get(_, read_key, moment) returned value {
+    read_key == key and moment == first and was_read(key, second, value)
+  }
+}
+
+spec fn reads_differently(key: Str, first: Int, second: Int) -> Bool {
+  any Store.get(_, read_key, moment) returned value {
+    read_key == key
+      and moment == first
+      and any Store.get(_, other_key, other_moment) returned other {
+        other_key == key and other_moment == second and other != value
+      }
+  }
 }
 
 // The names of the snapshots that a revert holds. A script's names can't begin with a sign.
@@ -324,16 +430,39 @@ const to_snapshot = "-to"
 
 // Like `write`, but it doesn't give up either of these moments.
 fn Store.write_keeping(edit self, from: Int, to: Int, changes: Changes, now: Moment) -> Outcome {
+  proved require @has_both(from, to)
+
+  claim @has_both(from, to)
+  claim identical(@history.timeline.holds, old @history.timeline.holds)
+  claim if succeeds { @has_given_up(result.discarded, old self) }
+  claim every key: Text {
+    if succeeds { @has_applied(changes, key, old self) }
+  }
+
+  proof maps_go_by_entries()
+  spec holds = old @history.timeline.holds.entry_list()
   @history.hold(from_snapshot, Hold { moment: from, kind: :snapshot })
+  spec with_from = @history.timeline.holds.entry_list()
+  prove identical(SpecMap.of(@history.timeline.holds).without(from_snapshot).entry_list(), holds)
   @history.hold(to_snapshot, Hold { moment: to, kind: :snapshot })
+  spec with_both = @history.timeline.holds.entry_list()
+  prove identical(SpecMap.of(@history.timeline.holds).without(to_snapshot).entry_list(), with_from)
   outcome = @write(changes, now) catch e {
+    prove identical(@history.timeline.holds.entry_list(), with_both)
+    prove @has_both(from, to)
     @history.release(to_snapshot)
+    prove identical(@history.timeline.holds.entry_list(), with_from)
     @history.release(from_snapshot)
+    prove identical(@history.timeline.holds.entry_list(), holds)
     fail e
   }
 
+  prove identical(@history.timeline.holds.entry_list(), with_both)
+  prove @has_both(from, to)
   @history.release(to_snapshot)
+  prove identical(@history.timeline.holds.entry_list(), with_from)
   @history.release(from_snapshot)
+  prove identical(@history.timeline.holds.entry_list(), holds)
   outcome
 }
 
