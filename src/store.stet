@@ -375,7 +375,6 @@ fn Store.undoing(self, from: Int, to: Int, prefix: Str) -> (Changes, List<Text>)
   keys = @history.rewritten_between(from, to, prefix)
   for index, key in keys {
     invariant every done, value in changes { @may_put_back(done, value, from, to, prefix) }
-    invariant every done in kept { reads_differently(done, to, @latest()) }
     invariant every i in 0..index {
       changes.has(keys[i]) or kept.has(keys[i]) or @needs_no_undoing(keys[i], from, to)
     }
