@@ -86,14 +86,18 @@ pub spec fn Catalog.is_rewritten(self, key: Str, from: Int, to: Int, prefix: Str
   key.starts_with(prefix) and @value_at(key, from) != @value_at(key, to)
 }
 
+// True if `found` has each of those keys, once and in order.
+pub spec fn Catalog.lists_rewritten(self, found: [Str], from: Int, to: Int, prefix: Str) -> Bool {
+  (every key in found { @is_rewritten(key, from, to, prefix) })
+    and (every key: Text {
+      not @is_rewritten(key, from, to, prefix) or any listed in found { listed == key }
+    })
+    and (every i in 1..found.size { found[i - 1] < found[i] })
+}
+
 // Returns each key with this prefix that has different records at two moments, in order.
 pub fn Catalog.rewritten_between(self, from: Int, to: Int, prefix: Str) -> List<Str> {
-  claim every key in result { @is_rewritten(key, from, to, prefix) }
-  claim every key: Text {
-    not @is_rewritten(key, from, to, prefix) or any listed in result { listed == key }
-  }
-
-  claim every i in 1..result.size { result[i - 1] < result[i] }
+  claim @lists_rewritten(result, from, to, prefix)
 
   var found = List<Str>()
   for key, versions in @keys {

@@ -122,6 +122,9 @@ pub fn History.read_all(self, moment: Int) -> List<(Str, Place)> fails timeline.
 
 // Returns each key with this prefix that has different records at two moments, in order.
 pub fn History.rewritten_between(self, from: Int, to: Int, prefix: Str) -> List<Str> {
+  claim succeeds == (@timeline.has(from) and @timeline.has(to))
+  claim if succeeds { @catalog.lists_rewritten(result, from, to, prefix) }
+
   _ = @timeline.find(from)
   _ = @timeline.find(to)
   @catalog.rewritten_between(from, to, prefix)
