@@ -226,6 +226,12 @@ fn Model.undoing(self, from: Int, to: Int, prefix: Str) -> (Changes, List<Text>)
   (changes, kept)
 }
 
+// A store that has been reopened may list a discarded moment's records in another order.
+fn by_cell(take outcome: Outcome) -> Outcome {
+  for edit gone in outcome.discarded { gone.records.sort_by(record => record.first_cell) }
+  outcome
+}
+
 // A revert has to do just what its batch does to a twin of the store, with FROM and TO held open.
 fn revert_both(edit store: Store, edit model: Model, choices: (u8, u8), prefix: Str, seconds: Int) {
   if model.retained.is_empty() { return }
@@ -242,7 +248,8 @@ fn revert_both(edit store: Store, edit model: Model, choices: (u8, u8), prefix: 
 
   match commit_both(edit twin, edit model, changes, now) {
     :written(outcome) => {
-      expect store.revert(from, to, prefix, now) == Reverted { kept, outcome }
+      reverted = store.revert(from, to, prefix, now)
+      expect reverted.kept == kept and by_cell(reverted.outcome) == by_cell(outcome)
       expect store.history.timeline.moments.map(retained => retained.time)
         == twin.history.timeline.moments.map(retained => retained.time)
     }
@@ -499,4 +506,13 @@ test "in a full store, a revert between any two moments does what its batch woul
       expect store.get(key.text, moment) == model.text_at(key.text, moment)
     }
   }
+}
+
+test "a revert frees the same records whether or not the store has been reopened" {
+  var store = new_store(model_budget), model = Model {}
+  write_both(edit store, edit model, [(:b, 0), (:long, 0)], 0)
+  write_both(edit store, edit model, [(:long, 144), (:b, none)], 0)
+  revert_both(edit store, edit model, (0, 1), "a", 0)
+  revert_both(edit store, edit model, (1, 2), "", 0)
+  expect store.numbers() == [2, 3, 4]
 }
