@@ -1,7 +1,11 @@
 # Notes
 
 ## Open questions
-None.
+- Should a date be answered when moments around it have been discarded? The store doesn't keep a
+  discarded moment's time. So if 1 and 3 remain, it can't tell whether a time from 1's up to 3's means
+  1 or 2, and rule 5 forbids a guess. Such a time is refused as a discarded moment is, even on 1's own
+  day, and even if 1 is pinned. In a thinned store, that's most old dates. Answering with 1 would need
+  an exception to rule 5, and could show records that had already been changed by then.
 
 ## Rules that must always hold
 1. A moment that's still listed reads exactly as it did when it was written.
@@ -19,6 +23,7 @@ None.
 8. Two sessions never have one store at once, and one that gives up waiting has changed nothing.
 9. After a revert, each key that it put back reads exactly as at FROM, and every other key reads as
    it did just before.
+10. A read at a date or time never shows a write from a later day or millisecond.
 
 ## Other rules that a user would notice
 - The budget limits the file, and not just the live data. So the store never makes a second copy of
@@ -49,6 +54,10 @@ None.
 - Moments that tie are given up oldest first. The oldest moment's gap starts at the store's first write.
 - Each moment is at least a microsecond later than the one before, even if the clock has gone back.
   `clock` stops the session at a time in the future, or a second or more before the latest moment.
+- A read by date goes by the times that `moments` shows, which can be later than the clock was.
+- A leap second, such as `2016-12-31T23:59:60Z`, names the end of its day as a MOMENT, to keep rule 10.
+  For `clock`, it's the first second of the next day.
+- If `pin` or `open` has both a name that's taken and a time that's refused, the refusal is the time's.
 - Pins and snapshots share one set of names, which can't begin with a digit or a sign.
 - Only `put` and `delete` can be in a batch. A batch that a script leaves open isn't written.
 - Keys and values are UTF-8 text, and may be empty. A line break is written as in bash, `$'a\nb'`.
