@@ -104,6 +104,7 @@ fn Session.explain(self, unreadable: Unreadable) -> Text {
     :discarded(none, after) => "that moment was discarded; the nearest retained is {after}"
     :never_written if @store.latest() == 0 => "nothing has been written yet"
     :never_written => "there's no such moment; the latest is {@store.latest()}"
+    :before_first_write => "nothing had been written by then"
   }
 }
 

@@ -153,6 +153,12 @@ pub fn Store.moment_named(self, name: Str) -> Int {
   @history.timeline.holds.get(name)?.moment else fail NameProblem.unknown(name)
 }
 
+// Returns the last moment that was written at or before this time, to the millisecond.
+pub fn Store.moment_at(self, time: Moment) -> Int {
+  began = @began else fail timeline.Unreadable.never_written
+  @history.timeline.moment_at(time, began)
+}
+
 pub fn Store.get(self, key: Str, moment: Int) -> Text? {
   claim (fails timeline.Unreadable) == not @history.timeline.has(moment)
   claim if fails timeline.Unreadable(reason) { @history.timeline.explains(reason, moment) }

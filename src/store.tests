@@ -391,6 +391,17 @@ test "the time of the first write outlasts its moment" {
   expect store.numbers()[0] > 1 and reopened(store).began == Moment.from_seconds(100)
 }
 
+test "a time before every retained moment is told from one before the first write" {
+  var store = new_store(1024)
+  expect store.moment_at(Moment.epoch()) fails :never_written
+  for seconds in 100..120 { _ = store.put("a", "{seconds}", seconds) }
+  if each(false, true) { store = reopened(store) }
+  oldest = store.numbers()[0]
+  expect store.moment_at(Moment.from_seconds(100) - 1us) fails :before_first_write
+  expect store.moment_at(Moment.from_seconds(100)) fails :discarded(none, oldest)
+  expect store.moment_at(Moment.from_seconds(119)) == 20
+}
+
 test "a damaged value is refused, spoils no other, and can be written again" {
   var store = new_store(1024)
   _ = store.put("a", "precious")

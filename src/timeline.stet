@@ -17,7 +17,7 @@ pub spec fn Hold.bytes(self) -> Int {
 }
 
 // Why a moment can't be read. `before` is none if every earlier moment has been discarded too.
-pub type Unreadable = discarded(before: Int?, after: Int) | never_written
+pub type Unreadable = discarded(before: Int?, after: Int) | never_written | before_first_write
 
 pub type Timeline {
   pub readonly moments: List<Retained> = [],
@@ -58,6 +58,7 @@ pub fn Timeline.latest(self) -> Int {
 pub spec fn Timeline.explains(self, reason: Unreadable, number: Int) -> Bool {
   match reason {
     :never_written => number < 1 or number > @latest()
+    :before_first_write => false  // Only a time is refused this way.
     :discarded(before, after) => (before else 0) < number < after
       and @has(after)
       and (if before is some(earlier) { @has(earlier) })
@@ -80,6 +81,23 @@ pub fn Timeline.find(self, number: Int) -> Int fails Unreadable {
 
   before: Int? = if index == 0 { none } else { @moments[index - 1].number }
   fail Unreadable.discarded(before, @moments[index].number)
+}
+
+// Returns the number of the last moment that was written by the end of this time's millisecond.
+// `began` is the time of the first write. A discarded moment's time isn't kept, so this refuses
+// whenever one of those may be the answer.
+pub fn Timeline.moment_at(self, time: Moment, began: Moment) -> Int fails Unreadable {
+  if @moments.is_empty() { fail Unreadable.never_written }
+  index = @moments.partition_point(retained => retained.time.ms() <= time.ms())
+  before: Int? = if index == 0 { none } else { @moments[index - 1].number }
+
+  if index < @moments.size and @moments[index].number > @number_before(index) + 1 {
+    // The moments in this gap were written no sooner than this.
+    earliest = if index == 0 { began } else { @moments[index - 1].time + 1us }
+    if earliest.ms() <= time.ms() { fail Unreadable.discarded(before, @moments[index].number) }
+  }
+
+  before else fail Unreadable.before_first_write
 }
 
 // Returns the number of the retained moment before this index, or 0 if there's none.
