@@ -6,8 +6,8 @@ import ./sizes
 // The name of a pin or a snapshot, which mustn't look like a moment's number.
 pub type Name = Text where it.size > 0 and it[0] is not ('0'..='9' | '+' | '-')
 
-// The moment that a command is about.
-pub type Target = latest | number(Int) | named(Name)
+// The moment that a command is about. `as_of` is the last that was written by that time.
+pub type Target = latest | number(Int) | named(Name) | as_of(Moment)
 
 // Two moments, and the prefix of the keys that are compared between them.
 pub data Comparison { from: Target, to: Target, prefix: Text }
@@ -115,7 +115,19 @@ fn parse_comparison(words: [Text]) -> Comparison? {
 }
 
 fn parse_moment(word: Str) -> Target? {
-  if Name.of(word) is some(name) { :named(name) } else { :number(try word.to_int()) }
+  if Name.of(word) is some(name) { return :named(name) }
+  if word.to_int() is some(number) { return :number(number) }
+  :as_of(try parse_as_of(word))
+}
+
+// Like `parse_time`, but a date means the end of its day.
+fn parse_as_of(word: Str) -> Moment? {
+  if time.Date.parse(word) is some(date) { return date.start_of_day() + 24h - 1us }
+
+  // A leap second is parsed as the next day's first, whose writes it mustn't show.
+  parsed = try time.parse(word)
+  is_leap_second = word.slice(17, 19) == "60"
+  if is_leap_second { parsed.round_down(1s) - 1us } else { parsed }
 }
 
 fn parse_name(word: Str) -> Name {

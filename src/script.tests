@@ -24,6 +24,44 @@ expect parse("put a 'b") fails Mistake {
 expect parse([0xff]) fails Mistake { message: "the line isn't UTF-8" }
 expect parse("fetch a") fails Mistake { .. }
 
+expect parse("scan at 2026") == :scan(:number(2026))
+expect parse("scan at now") == :scan(:named("now"))
+
+test "as a moment, a date means the end of its day, and so does its leap second" {
+  word = each("1972-12-31", "1972-12-31T23:59:60Z", "'1973-01-01 00:59:60.5+01'")
+  next_day = Moment.epoch() + 24h * (365 + 365 + 366)
+  expect parse("scan at {word}") == :scan(:as_of(next_day - 1us))
+}
+
+test "a moment may be a timestamp in any form that clock takes" {
+  word = each(
+    "2026-03-31T17:00:59Z",
+    "2026-03-31t17:00:00.123456789z",
+    "'2026-03-31 17:00:00+01'",
+    "2026-03-31T17:00:00-0530",
+    "0000-01-01T00:00:00Z",
+    "9999-12-31T23:59:59.999999Z",
+  )
+
+  some(:clock(some(when))) = parse("clock {word}") else panic("clock doesn't take it")
+  expect parse("scan at {word}") == :scan(:as_of(when))
+}
+
+test "a date or a time that doesn't exist is a mistake" {
+  word = each(
+    "2026-02-30",
+    "2026-13-01",
+    "2026-3-31",
+    "2026-03",
+    "2026-03-31T24:00:00Z",
+    "2026-03-31T23:59:60Z",
+    "2026-03-31T17:00:00",
+  )
+
+  command = each("clock", "get a at", "scan at", "pin p at", "open p at", "diff", "revert 1")
+  expect parse("{command} {word}") fails Mistake { .. }
+}
+
 test "a comparison's words are told apart by their number" {
   (words, from, to, prefix) = each(
     ("3", Target.number(3), Target.latest, ""),

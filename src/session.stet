@@ -122,6 +122,7 @@ fn Session.resolve(self, target: Target) -> Int {
     :latest => @store.latest()
     :number(number) => number
     :named(name) => @store.moment_named(name)
+    :as_of(when) => @store.moment_at(when)
   }
 }
 
