@@ -159,6 +159,7 @@ pub fn History.add(
   entries: Map<Text, Entry>,
 ) {
   require number > @timeline.latest()
+  require @timeline.can_add_at(time)
 
   // No earlier moment reads differently.
   claim every key: Text, moment: Int {

@@ -69,6 +69,10 @@ pub fn Loader.into_history(take self, cell_bytes: Size) -> History {
 
   for moment in moments {
     if moment.number == history.timeline.latest() { fail Damaged { part: "a moment is repeated" } }
+    if not history.timeline.can_add_at(moment.time) {
+      fail Damaged { part: "the moments' times are out of order" }
+    }
+
     var entries = Map<Text, Entry>()
     while versions.last() is some(version) and version.since <= moment.number {
       if entries.has(version.key) {

@@ -37,6 +37,12 @@ test "records that don't make a history are refused" {
   expect load([moment(2), :pin("audit", 1)]) fails Damaged { .. }
 }
 
+test "moments whose times are out of order are refused" {
+  expect load([moment(1), :moment(2, Moment.epoch(), Moment.epoch())]) fails Damaged {
+    part: "the moments' times are out of order",
+  }
+}
+
 test "a deletion is refused unless a value comes just before it" {
   versions: List<Label> = each(
     [deletion_of("a", 1), :value(2, "a")],

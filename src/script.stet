@@ -122,6 +122,10 @@ fn parse_moment(word: Str) -> Target? {
 
 // Like `parse_time`, but a date means the end of its day.
 fn parse_as_of(word: Str) -> Moment? {
+  claim if time.Date.parse(word) is some(date) {
+    result is some(end) and end.micros() == date.start_of_day().micros() + 86_400_000_000 - 1
+  }
+
   if time.Date.parse(word) is some(date) { return date.start_of_day() + 24h - 1us }
 
   // A leap second is parsed as the next day's first, whose writes it mustn't show.

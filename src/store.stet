@@ -155,6 +155,8 @@ pub fn Store.moment_named(self, name: Str) -> Int {
 
 // Returns the last moment that was written at or before this time, to the millisecond.
 pub fn Store.moment_at(self, time: Moment) -> Int {
+  claim if succeeds { @history.timeline.is_last_by(result, time) }
+
   began = @began else fail timeline.Unreadable.never_written
   @history.timeline.moment_at(time, began)
 }

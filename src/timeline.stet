@@ -1,4 +1,6 @@
 // The moments that can still be read, and the pins and snapshots that hold on to them.
+part proofs/timeline
+
 import ./place { Place }
 import ./versions { Neighbors, are_in_order }
 
@@ -25,6 +27,10 @@ pub type Timeline {
 }
   claim every i in 0..@moments.size {
     every j in 0..i { @moments[j].number < @moments[i].number }
+  }
+
+  claim every i in 0..@moments.size {
+    every j in 0..i { @moments[j].time <= @moments[i].time }
   }
 
   // Whatever a pin or an open snapshot names is retained.
@@ -83,10 +89,38 @@ pub fn Timeline.find(self, number: Int) -> Int fails Unreadable {
   fail Unreadable.discarded(before, @moments[index].number)
 }
 
+// True if this is the last retained moment from that millisecond or before.
+pub spec fn Timeline.is_last_by(self, number: Int, time: Moment) -> Bool {
+  @has(number) and every retained in @moments {
+    (retained.number <= number) == (retained.time.ms() <= time.ms())
+  }
+}
+
 // Returns the number of the last moment that was written by the end of this time's millisecond.
 // `began` is the time of the first write. A discarded moment's time isn't kept, so this refuses
 // whenever one of those may be the answer.
 pub fn Timeline.moment_at(self, time: Moment, began: Moment) -> Int fails Unreadable {
+  claim if succeeds { @is_last_by(result, time) }
+
+  // It's answered whenever that moment is the latest, or the one just after it is retained too.
+  claim every number: Int {
+    if @is_last_by(number, time) and (number == @latest() or @has(number + 1)) { succeeds }
+  }
+
+  claim (fails :never_written) == @moments.is_empty()
+  claim if @moments.first() is some(oldest)
+      and began <= oldest.time
+      and (oldest.number > 1 or began == oldest.time) {
+    (fails :before_first_write) == (time.ms() < began.ms())
+  }
+
+  // The refusal names the two sides of a real gap, and the time is between theirs.
+  claim if fails Unreadable.discarded(before, after) {
+    @explains(:discarded(before, after), after - 1) and every retained in @moments {
+      (retained.number < after) == (retained.time.ms() <= time.ms())
+    }
+  }
+
   if @moments.is_empty() { fail Unreadable.never_written }
   index = @moments.partition_point(retained => retained.time.ms() <= time.ms())
   before: Int? = if index == 0 { none } else { @moments[index - 1].number }
@@ -146,8 +180,13 @@ pub fn Timeline.protected(self) -> Set<Int> {
   numbers
 }
 
+pub fn Timeline.can_add_at(self, time: Moment) -> Bool {
+  @moments.is_empty() or @moments[@moments.size - 1].time <= time
+}
+
 pub fn Timeline.add(edit self, retained: Retained) {
   require retained.number > @latest()
+  require @can_add_at(retained.time)
 
   @moments.push(retained)
 }
