@@ -382,6 +382,7 @@ fn Store.undoing(self, from: Int, to: Int, prefix: Str) -> (Changes, List<Text>)
   var changes = Changes(), kept = List<Text>()
   keys = @history.rewritten_between(from, to, prefix)
   for index, key in keys {
+    // Each key so far is either rightly in the batch, kept, or in no need of undoing.
     invariant every done, value in changes { @may_put_back(done, value, from, to, prefix) }
     invariant every i in 0..index {
       changes.has(keys[i]) or kept.has(keys[i]) or @needs_no_undoing(keys[i], from, to)
