@@ -1228,3 +1228,11 @@ test "a read by date never shows a write that's listed on the next day" with sce
       == answers(["a = 1", "a = 2"])
   })
 }
+
+test "a hold with a taken name and a bad time gets the time's refusal" with scenarios {
+  with_store("1K", () => {
+    thin_february()
+    expect session(["{each("pin", "open")} audit at 2025-12-31"])
+      == answers(["refused: nothing had been written by then"], 1)
+  })
+}
