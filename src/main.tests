@@ -1236,3 +1236,42 @@ test "a hold with a taken name and a bad time gets the time's refusal" with scen
       == answers(["refused: nothing had been written by then"], 1)
   })
 }
+
+test "a time between two retained moments isn't said to have been discarded" with scenarios {
+  with_store("1K", () => {
+    thin_february()
+    unsure = "refused: that time may mean a discarded moment; the nearest retained are 1 and 3"
+    times: List<Text> = [
+      "get ada at 2026-01-05",
+      "scan at 2026-02-02T23:59:59.999Z",
+      "pin late at 2026-01-20",
+      "open late at 2026-01-20",
+      "diff 2026-01-20 2",
+    ]
+
+    expect session(times) == answers(times.map(_ => unsure), 1)
+    expect session([
+      "clock 2026-12-01",
+      "revert 2 2026-01-20",
+      "get ada at audit",
+      "get ada at 2026-02-03",
+      "unpin audit",
+      "put bob '3 Quay Side'",
+      "get ada at 2026-01-20",
+      "get ada at 2026-01-04",
+    ])
+      == answers(
+        [
+          "refused: that moment was discarded; the nearest retained are 1 and 3",
+          "ada = '12 High Street'",
+          "ada = '3 Mill Lane, Leeds'",
+          "unpinned audit",
+          "discarded moment 1, freeing 128 bytes",
+          "wrote moment 7",
+          "refused: that moment was discarded; the nearest retained is 3",
+          "refused: nothing had been written by then",
+        ],
+        1,
+      )
+  })
+}
