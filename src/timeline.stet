@@ -114,6 +114,11 @@ pub fn Timeline.moment_at(self, time: Moment, began: Moment) -> Int fails Unread
     (fails :before_first_write) == (time.ms() < began.ms())
   }
 
+  // It only says that the moment was discarded if no retained one can be meant.
+  claim if fails Unreadable.discarded(_, _) {
+    every retained in @moments { time.ms() < retained.time.ms() }
+  }
+
   // The refusal names the two sides of a real gap, and the time is between theirs.
   claim if fails Unreadable.discarded(before, after) {
     @explains(:discarded(before, after), after - 1) and every retained in @moments {
