@@ -1,12 +1,5 @@
 # Notes
 
-## Open questions
-- Should a date be answered when moments around it have been discarded? The store doesn't keep a
-  discarded moment's time. So if 1 and 3 remain, it can't tell whether a time from 1's up to 3's means
-  1 or 2, and rule 5 forbids a guess. Such a time is refused as a discarded moment is, even on 1's own
-  day, and even if 1 is pinned. In a thinned store, that's most old dates. Answering with 1 would need
-  an exception to rule 5, and could show records that had already been changed by then.
-
 ## Rules that must always hold
 1. A moment that's still listed reads exactly as it did when it was written.
 2. The store never takes more bytes than the budget that I typed, even for an instant, with KB, MB, GB
@@ -16,7 +9,7 @@
 4. A write is refused only if giving up every other moment wouldn't make room, and a refused write
    costs me no history.
 5. If I ask for a discarded moment, I'm refused and told the nearest ones that remain. I never get
-   another moment's data in its place.
+   another moment's data in its place, and a time is never guessed.
 6. After a kill or a power cut, every write that was acknowledged is there, and any other is there
    whole or not at all.
 7. Giving up a moment frees exactly the bytes that the store said it would.

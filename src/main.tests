@@ -1212,9 +1212,9 @@ test "a date that may mean a discarded moment is refused, and changes nothing" w
     commands = [
       "get ada at T", "scan at T", "pin p at T", "open p at T", "diff T nobody", "revert 1 T",
     ]
-    gone = "refused: that moment was discarded; the nearest retained are 1 and 3"
+    unsure = "refused: that time may mean a discarded moment; the nearest retained are 1 and 3"
     expect session(commands.map(command => command.replace("T", when)))
-      == answers(commands.map(_ => gone), 1)
+      == answers(commands.map(_ => unsure), 1)
     expect store_file() == before
   })
 }

@@ -102,6 +102,8 @@ fn Session.explain(self, unreadable: Unreadable) -> Text {
     :discarded(some(before), after) =>
       "that moment was discarded; the nearest retained are {before} and {after}"
     :discarded(none, after) => "that moment was discarded; the nearest retained is {after}"
+    :maybe_discarded(before, after) =>
+      "that time may mean a discarded moment; the nearest retained are {before} and {after}"
     :never_written if @store.latest() == 0 => "nothing has been written yet"
     :never_written => "there's no such moment; the latest is {@store.latest()}"
     :before_first_write => "nothing had been written by then"

@@ -19,7 +19,11 @@ pub spec fn Hold.bytes(self) -> Int {
 }
 
 // Why a moment can't be read. `before` is none if every earlier moment has been discarded too.
-pub type Unreadable = discarded(before: Int?, after: Int) | never_written | before_first_write
+pub type Unreadable =
+  | discarded(before: Int?, after: Int)
+  | maybe_discarded(before: Int, after: Int)  // a time that means `before` or a discarded moment
+  | never_written
+  | before_first_write
 
 pub type Timeline {
   pub readonly moments: List<Retained> = [],
@@ -64,12 +68,17 @@ pub fn Timeline.latest(self) -> Int {
 pub spec fn Timeline.explains(self, reason: Unreadable, number: Int) -> Bool {
   match reason {
     :never_written => number < 1 or number > @latest()
-    :before_first_write => false  // Only a time is refused this way.
-    :discarded(before, after) => (before else 0) < number < after
-      and @has(after)
-      and (if before is some(earlier) { @has(earlier) })
-      and every retained in @moments { not ((before else 0) < retained.number < after) }
+    :before_first_write | :maybe_discarded(_, _) => false  // Only a time is refused these ways.
+    :discarded(before, after) => @are_nearest(before, after, number)
   }
+}
+
+// True of the nearest retained moment on each side of a discarded one.
+spec fn Timeline.are_nearest(self, before: Int?, after: Int, number: Int) -> Bool {
+  (before else 0) < number < after
+    and @has(after)
+    and (if before is some(earlier) { @has(earlier) })
+    and every retained in @moments { not ((before else 0) < retained.number < after) }
 }
 
 // Returns a moment's index in `moments`.
@@ -93,6 +102,13 @@ pub fn Timeline.find(self, number: Int) -> Int fails Unreadable {
 pub spec fn Timeline.is_last_by(self, number: Int, time: Moment) -> Bool {
   @has(number) and every retained in @moments {
     (retained.number <= number) == (retained.time.ms() <= time.ms())
+  }
+}
+
+// True if the moments between these two are discarded, and the time is between theirs.
+spec fn Timeline.is_in_gap(self, time: Moment, before: Int?, after: Int) -> Bool {
+  @are_nearest(before, after, after - 1) and every retained in @moments {
+    (retained.number < after) == (retained.time.ms() <= time.ms())
   }
 }
 
@@ -120,11 +136,8 @@ pub fn Timeline.moment_at(self, time: Moment, began: Moment) -> Int fails Unread
   }
 
   // The refusal names the two sides of a real gap, and the time is between theirs.
-  claim if fails Unreadable.discarded(before, after) {
-    @explains(:discarded(before, after), after - 1) and every retained in @moments {
-      (retained.number < after) == (retained.time.ms() <= time.ms())
-    }
-  }
+  claim if fails Unreadable.discarded(before, after) { @is_in_gap(time, before, after) }
+  claim if fails Unreadable.maybe_discarded(before, after) { @is_in_gap(time, before, after) }
 
   if @moments.is_empty() { fail Unreadable.never_written }
   index = @moments.partition_point(retained => retained.time.ms() <= time.ms())
@@ -133,7 +146,11 @@ pub fn Timeline.moment_at(self, time: Moment, began: Moment) -> Int fails Unread
   if index < @moments.size and @moments[index].number > @number_before(index) + 1 {
     // The moments in this gap were written no sooner than this.
     earliest = if index == 0 { began } else { @moments[index - 1].time + 1us }
-    if earliest.ms() <= time.ms() { fail Unreadable.discarded(before, @moments[index].number) }
+    if earliest.ms() <= time.ms() {
+      after = @moments[index].number
+      if before is some(earlier) { fail Unreadable.maybe_discarded(earlier, after) }
+      fail Unreadable.discarded(none, after)
+    }
   }
 
   before else fail Unreadable.before_first_write

@@ -51,7 +51,7 @@ test "a time that may mean a discarded moment is refused with the nearest that r
   timeline = timeline_of([3, 7, 8])
   expect timeline.at_ms(999) fails :before_first_write
   expect timeline.at_ms(each(1000, 2999)) fails :discarded(none, 3)
-  expect timeline.at_ms(each(3000, 3001, 4000, 6999)) fails :discarded(some(3), 7)
+  expect timeline.at_ms(each(3000, 3001, 4000, 6999)) fails :maybe_discarded(3, 7)
   expect timeline.at_ms(7000) == 7
 }
 
@@ -98,7 +98,11 @@ test "a time gets the moment that the whole history would give, unless that can'
       } else {
         before = kept.filter(number => number <= meant).max()
         after = kept.filter(number => number > meant).min() else panic("the latest is kept")
-        expect timeline.moment_at(time, times[0]) fails :discarded(before, after)
+        if before is some(earlier) {
+          expect timeline.moment_at(time, times[0]) fails :maybe_discarded(earlier, after)
+        } else {
+          expect timeline.moment_at(time, times[0]) fails :discarded(none, after)
+        }
       }
     }
   }
@@ -110,5 +114,5 @@ test "a moment that ends its millisecond is known, though the next was discarded
   timeline.add(Retained { number: 1, time, record, own_bytes: 1 })
   timeline.add(Retained { number: 3, time: time + 1s, record, own_bytes: 1 })
   expect timeline.moment_at(Moment.epoch(), time) == 1
-  expect timeline.moment_at(Moment.from_ms(1), time) fails :discarded(some(1), 3)
+  expect timeline.moment_at(Moment.from_ms(1), time) fails :maybe_discarded(1, 3)
 }

@@ -27,7 +27,7 @@ test "$code" = 1
 echo moments | "$PROGRAM" run store | awk '{
   for (n = before ? before : 1; n < $2; n++) {
     if (before && $2 == before + 1) print "a = " n - 1
-    else if (before) print "refused: that moment was discarded; the nearest retained are " before " and " $2
+    else if (before) print "refused: that time may mean a discarded moment; the nearest retained are " before " and " $2
     else print "refused: that moment was discarded; the nearest retained is " $2
   }
   before = $2
