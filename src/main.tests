@@ -1,7 +1,8 @@
 // These tests run the real main on a simulated machine.
+import file_details
 import server/scenarios {
-  CommandResult, HostProcess, becomes_true, check_all_or_nothing, check_concurrent, power_loss,
-  read_file_bytes, run_command, start_command, write_file,
+  CommandResult, HostProcess, becomes_true, check_all_or_nothing, check_concurrent, main_host,
+  power_loss, read_file_bytes, run_command, start_command, write_file,
 }
 
 // Runs a test's commands on a machine with an empty store. A budget of 1K has 13 cells of 64 bytes.
@@ -527,8 +528,8 @@ test "a size is its number times its unit, however it's typed" (
 }
 
 // Starts a session that writes a moment, and then keeps the store until its input is closed.
-fn start_holder() -> HostProcess {
-  holder = start_command("run store")
+fn start_holder(folder: Str = "store") -> HostProcess {
+  holder = start_command("run {folder}")
   holder.type_text("put a held\n")
   expect becomes_true(1s, () => holder.stdout() == "wrote moment 1\n")
   holder
@@ -636,6 +637,36 @@ test "of several sessions that wait at once, each has its own turn or changes no
 
     expect moments.sorted() == List.filled_by(records.size, index => index + 1)
     expect session(["scan"]) == answers(records)
+  })
+}
+
+// The folders that have the store's file, once `link_store` has run.
+table Route   | folder: Str {
+  direct      | "store"
+  hard_link   | "twin"
+  file_link   | "."
+  folder_link | "alias"
+}
+
+fn link_store() {
+  main_host().run_function(() => {
+    {
+      io.make_folders("twin")
+      file_details.make_hard_link("store/history", "twin/history")
+      file_details.make_symlink("store/history", "history")
+      file_details.make_symlink("store", "alias")
+    } catch e {
+      panic("can't make the links: {e}")
+    }
+  })
+}
+
+test "a session can't get into a busy store through a link to its file" with scenarios {
+  with_store("4K", () => {
+    link_store()
+    _ = start_holder()
+    route = each(Route.hard_link, :file_link)
+    expect run_command("run {route.folder} --wait 0", input: "put y B\n") == in_use()
   })
 }
 
