@@ -45,6 +45,12 @@ claim before io.lock(_, wait, is_shared) {
 claim before io.save_new(_, _, _) { io.lock returned _ }
 claim before io.open_to_write(_, _, _) { io.lock returned _ }
 
+// A link leads round the folder's lock, so nothing is read from the store's file or written to it
+// until the file itself is locked.
+claim before io.File.read_exact(_, _, _) { io.File.lock returned _ }
+claim before io.File.write_at(_, _, _) { io.File.lock returned _ }
+claim before io.File.resize(_, _) { io.File.lock returned _ }
+
 // The shell's plain quoting would print a line break as it is.
 claim never uses shlex.quote except [words.quote]
 

@@ -612,12 +612,18 @@ type FewSeconds = Int where 0 <= it <= 4
 
 test "of several sessions that wait at once, each has its own turn or changes nothing" (
   waits: [FewSeconds; 4],
+  routes: [Route; 4],
   held: FewSeconds,
+  held_by: Route,
 ) with scenarios {
   with_store("4K", () => {
-    holder = start_holder()
+    link_store()
+    holder = start_holder(held_by.folder)
     waiters = List.filled_by(waits.size, index => {
-      start_command("run store --wait {waits[index]}", piped_input: "put k{index} 1\n")
+      start_command(
+        "run {routes[index].folder} --wait {waits[index]}",
+        piped_input: "put k{index} 1\n",
+      )
     })
 
     expect result_within(held * 1s + 100ms, holder) is none
