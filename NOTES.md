@@ -13,7 +13,8 @@
 6. After a kill or a power cut, every write that was acknowledged is there, and any other is there
    whole or not at all.
 7. Giving up a moment frees exactly the bytes that the store said it would.
-8. Two sessions never have one store at once, and one that gives up waiting has changed nothing.
+8. Two sessions never have one store at once, by whatever path or link they reach it, and one that
+   gives up waiting has changed nothing.
 9. After a revert, each key that it put back reads exactly as at FROM, and every other key reads as
    it did just before.
 10. A read at a date or time never shows a write from a later day or millisecond.

@@ -19,6 +19,7 @@ claim never uses files except [
   io.make_folders,
   io.lock,
   io.open_to_write,
+  io.File.lock,
   io.File.sync,
   io.sync_parent,
   record_file.create,
@@ -29,7 +30,7 @@ claim never uses files except [
 // Whoever has the store may be waiting for this program, so no wait for it is longer than a day.
 claim before io.lock(_, wait, _) { wait <= 24h }
 
-// It waits once, for as long as the command line says, and for a lock that nobody else can share.
+// It waits for the folder once, for as long as the command line says, and won't share its lock.
 claim before io.lock(_, _, _) { io.lock never called }
 
 claim before io.lock(_, wait, is_shared) {
@@ -50,6 +51,9 @@ claim before io.open_to_write(_, _, _) { io.lock returned _ }
 claim before io.File.read_exact(_, _, _) { io.File.lock returned _ }
 claim before io.File.write_at(_, _, _) { io.File.lock returned _ }
 claim before io.File.resize(_, _) { io.File.lock returned _ }
+
+// That lock always comes second, so no two sessions can each hold what the other waits for.
+claim before io.File.lock(_, _, is_shared) { not is_shared and io.lock returned _ }
 
 // The shell's plain quoting would print a line break as it is.
 claim never uses shlex.quote except [words.quote]

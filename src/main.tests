@@ -676,6 +676,20 @@ test "a session can't get into a busy store through a link to its file" with sce
   })
 }
 
+test "--wait covers the wait for the folder and the wait for its file together" with scenarios {
+  with_store("4K", () => {
+    link_store()
+    _ = start_holder()
+    before = store_file()
+    first = start_command("run twin --wait 3", piped_input: "put b 1\n")
+    expect result_within(1s, first) is none
+    second = start_command("run twin --wait 5", piped_input: "put c 1\n")
+    expect result_within(4_990ms, second) is none
+    expect result_within(20ms, second) == in_use() and result_within(0s, first) == in_use()
+    expect store_file() == before
+  })
+}
+
 fn batch(changes: [Text]) -> List<Text> { ["begin"] + changes + ["commit"] }
 
 // Moment 2 is a bad import, and the three after it are good edits.

@@ -63,10 +63,9 @@ pub fn create(path: Path, budget: Budget) {
   ]))
 }
 
-// Opens the file as its last commit left it, and passes `visit` each record's place and label. The
-// caller has to keep other programs out until it drops the result.
-pub fn open<E>(path: Path, visit: fn(Place, [u8]) fails E) -> RecordFile {
-  file = io.open_to_write(path, create: false)
+// Reads the file as its last commit left it, and passes `visit` each record's place and label. The
+// caller has opened it from `path`, and locked it to keep other sessions out.
+pub fn open<E>(take file: io.File, path: Path, visit: fn(Place, [u8]) fails E) -> RecordFile {
   (newest, header) = read_newest_header(file)
   layout = Layout.new(header.budget)
   bitmap = read_part(file, layout.bitmap_offset(Int(header.commits % 2)), layout.bitmap_bytes)

@@ -13,7 +13,8 @@ fn sample(id: u8, size: u8) -> Record {
 // Opens the file, and returns it with the records that it has.
 fn reopen() -> (RecordFile, Map<Place, Record>) {
   var labels = Map<Place, List<u8>>(), records = Map<Place, Record>()
-  file = open("file", (place, label) => labels[place] = label)
+  file =
+    open(io.open_to_write("file", create: false), "file", (place, label) => labels[place] = label)
   for place, label in labels {
     records[place] = Record { label, body: file.read_body(place) else panic("a damaged body") }
   }
@@ -116,7 +117,11 @@ test "a damaged byte is harmless or noticed, and never changes a record" {
     var damaged = copy good, labels = Map<Place, List<u8>>()
     damaged[at] ^= u8(1) << (at % 8)
     Fs.files["file"] = damaged
-    opened = open("file", (place, label) => labels[place] = label) catch Damaged(_) {
+    opened = open(
+      io.open_to_write("file", create: false),
+      "file",
+      (place, label) => labels[place] = label,
+    ) catch Damaged(_) {
       expect at >= 128 and Fs.files["file"] == damaged
       continue
     }
