@@ -1326,3 +1326,46 @@ test "a time between two retained moments isn't said to have been discarded" wit
       )
   })
 }
+
+// Types the commands, and waits until the session has printed a line for each.
+fn converse(process: HostProcess, commands: [Text]) {
+  wanted = process.stdout().lines().size + commands.size
+  process.type_text(lines(commands))
+  expect becomes_true(5s, () => process.stdout().lines().size >= wanted)
+}
+
+// The command has to end the session, with nothing more printed and nothing written.
+fn expect_to_notice_copy(process: HostProcess, command: Str) {
+  (stdout, copied) = (process.stdout(), store_file())
+  process.type_text("{command}\nusage\n")
+  process.close_input()
+  expect result_within(5s, process)
+    == CommandResult { ..failure(3, "the store was changed from outside this session"), stdout }
+  expect store_file() == copied
+}
+
+test "a backup that's restored during a session stops its next write, and still opens"
+    with scenarios {
+  with_store("4K", () => {
+    _ = session(["put a 1"])
+    backup = store_file()
+    writer = start_command("run store")
+    converse(writer, ["put b 2"])
+    overwrite_store(backup)
+    expect_to_notice_copy(writer, "put c 3")
+    expect session(["scan", "put c 3"]) == answers(["a = 1", "wrote moment 2"])
+  })
+}
+
+// Writes over the file in place, as `cp` does.
+fn overwrite_store(contents: [u8]) {
+  main_host().run_function(() => {
+    {
+      file = io.open_to_write("store/history")
+      file.resize(0)
+      file.write_at(0, contents)
+    } catch e {
+      panic("can't overwrite the store: {e}")
+    }
+  })
+}
