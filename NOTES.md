@@ -18,6 +18,7 @@
 9. After a revert, each key that it put back reads exactly as at FROM, and every other key reads as
    it did just before.
 10. A read at a date or time never shows a write from a later day or millisecond.
+11. A session never writes into a different copy that replaced its store between commands.
 
 ## Other rules that a user would notice
 - The budget limits the file, and not just the live data. So the store never makes a second copy of
@@ -72,3 +73,6 @@
 - Sessions that wait for a store don't get it in the order that they came.
 - Every session needs permission to write the store, even one that only reads, since opening it
   finishes the recovery from any crash.
+- After a copy has replaced the store, a command that wouldn't write, such as a read, a refused write
+  or one that's `unchanged`, still answers from what the session knew. It stops with exit 3 if it
+  needs a value that the copy doesn't have.

@@ -9,7 +9,15 @@ const checked_bytes = header_bytes - 4
 // - `commits`: how many there have been. The bitmap that's in force is number `commits % 2`.
 // - `cells`: how many cells the file has.
 // - `digest`: the wrapping sum of the records' checksums, which shows if one is missing.
-pub data Header { budget: Budget, commits: u64 = 0, cells: u32 = 0, digest: u32 = 0 }
+// - `trail`: a running checksum of the records and cells of every commit. It tells apart two copies
+//   that have come to the same records in other cells. Earlier versions left it 0.
+pub data Header {
+  budget: Budget,
+  commits: u64 = 0,
+  cells: u32 = 0,
+  digest: u32 = 0,
+  trail: u32 = 0,
+}
 
 pub fn Header.encode(self) -> List<u8> {
   claim result.size == header_bytes
@@ -19,6 +27,7 @@ pub fn Header.encode(self) -> List<u8> {
   out.put_le64(@commits)
   out.put_le32(@cells)
   out.put_le32(@digest)
+  out.put_le32(@trail)
   out.grow_to(checked_bytes, 0)
   out.put_le32(crc.crc32c(0, out))
   out
@@ -35,6 +44,7 @@ pub fn decode(bytes: [u8]) -> Header? {
     commits: fields.le64(),
     cells: fields.le32(),
     digest: fields.le32(),
+    trail: fields.le32(),
   } catch _ {
     panic("a header has room for its fields")
   }

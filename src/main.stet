@@ -131,6 +131,8 @@ fn main() -> u8 {
   } catch e {
     match e {
       BadScript(bad) => report(mistake_code, bad.message)
+      io.Error { reason: :changed, .. } =>
+        report(store_failed_code, "the store was changed from outside this session")
       io.Error(error) => report(store_failed_code, "{error}")
       NoStore(_) => report(store_failed_code, "there's no store in that folder")
       InUse(_) => report(store_failed_code, "the store is in use by another session")

@@ -4,6 +4,7 @@
 // A bitmap marks the first cell of each record, and the header says which of the two bitmaps is in
 // force. A commit writes only to free cells and the other bitmap, syncs them, and then switches the
 // header. So until that switch, nothing that the last commit needs has been touched.
+import crc
 import io
 import ./cells { Cells, end_of_chain }
 import ./header { Header }
@@ -20,6 +21,7 @@ pub data Damaged { part: Text }
 // After a failed `add` or `remove`, the file has to be opened again before it's used.
 pub type RecordFile {
   file: io.File,
+  path: Path,
   pub readonly layout: Layout,
   header: Header,
   cells: Cells,
@@ -27,6 +29,9 @@ pub type RecordFile {
 
   // The pages in which the bitmap that isn't in force may differ from `bitmap`.
   stale_pages: Set<Int>,
+
+  // The whole file's checksum, which stands in for the header's trail until it has one.
+  checksum: u32? = none,
 }
   claim @cells.limit == @layout.cell_count and @bitmap.size == @layout.bitmap_bytes
   claim @layout.budget == @header.budget
@@ -73,7 +78,7 @@ pub fn open<E>(take file: io.File, path: Path, visit: fn(Place, [u8]) fails E) -
   cells = Cells.of(read_links(file, layout, header.cells), starts, layout.cell_count)
     else fail Damaged { part: "a record's cells don't link up" }
   stale_pages = Set.of(List.filled_by(bitmap.size.ceil_div(page_bytes), page => Int(page)))
-  opened = RecordFile { file, layout, header, cells, bitmap, stale_pages }
+  var opened = RecordFile { file, path, layout, header, cells, bitmap, stale_pages }
 
   var digest: u32 = 0
   for start in starts {
@@ -85,7 +90,14 @@ pub fn open<E>(take file: io.File, path: Path, visit: fn(Place, [u8]) fails E) -
   if digest != header.digest { fail Damaged { part: "a record is missing" } }
   opened.recover(newest)
   io.sync_parent(path)  // A `create` that was killed may not have saved the name.
+  if header.trail == 0 { opened.checksum = checksum_of(opened.file) }
   opened
+}
+
+fn checksum_of(file: io.File) -> u32 {
+  var checksum: u32 = 0
+  file.read_with(chunk => checksum = crc.crc32c(checksum, chunk))
+  checksum
 }
 
 // Returns the later of the two copies that are whole, and which one it is.
@@ -150,6 +162,20 @@ fn RecordFile.recover(self, newest: Copy) {
   @file.sync()
 }
 
+// Fails with `changed` if another copy has been written over the file, or put in its place. The
+// locks don't keep out a program such as `cp`.
+pub fn RecordFile.check_unchanged(self) {
+  claim never uses files except [files.read]
+
+  stat = @file.stat()
+  encoded = @header.encode()
+  is_unchanged = (io.stat(@path) else stat).is_same_file(stat)
+    and stat.size == @layout.cell_offset(@cells.links.size)
+    and @file.read_exact(0, 2 * header_bytes) == encoded + encoded
+    and (@checksum is none or @checksum == checksum_of(@file))
+  if not is_unchanged { fail @file.error(:changed) }
+}
+
 // Returns how many bytes of the budget this record would take.
 pub fn RecordFile.cost(self, record: Record) -> Int {
   claim result == @layout.space_for(record.encoded_size())
@@ -191,8 +217,18 @@ fn RecordFile.read_label(self, start: u32) -> (Place, List<u8>) {
   fail Damaged { part: "the record in cell {start} fails its checksum" }
 }
 
-// Returns a record's body, or none if it's damaged.
+// Returns a record's body, or none if it's damaged. Another copy's bytes don't count as damage.
 pub fn RecordFile.read_body(self, place: Place) -> List<u8>? {
+  body = @body_at(place) catch Damaged(damaged) {
+    @check_unchanged()
+    fail damaged
+  }
+
+  if body is none { @check_unchanged() }
+  body
+}
+
+fn RecordFile.body_at(self, place: Place) -> List<u8>? {
   bytes = @read_cells(@cells.chain(place.first_cell))
   prefix = try record.read_prefix(bytes)
   if prefix.checksum == place.checksum { prefix.body(bytes) } else { none }
@@ -305,9 +341,11 @@ fn RecordFile.commit(edit self, places: [Place], are_added: Bool) {
       @header.digest -% place.checksum
     }
 
+    @header.trail = extend_trail(@header.trail, place, @cells.chain(place.first_cell))
     changed_pages.add(index / page_bytes)
   }
 
+  @checksum = none
   @header.commits += 1
   @header.cells = u32(@cells.links.size)
   pages = @stale_pages.union(changed_pages)
@@ -320,6 +358,12 @@ fn RecordFile.commit(edit self, places: [Place], are_added: Bool) {
 
   // The next sync saves this copy, before the first is written again.
   @write_header(1)
+}
+
+fn extend_trail(trail: u32, place: Place, chain: [u32]) -> u32 {
+  var extended = crc.crc32c(trail, place.checksum.le_bytes())
+  for cell in chain { extended = crc.crc32c(extended, cell.le_bytes()) }
+  extended
 }
 
 fn RecordFile.write_bitmap_page(self, start: Int) {

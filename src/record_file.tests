@@ -209,3 +209,29 @@ test "a record that was removed is never read from the one that took its cells" 
   expect file.add([sample(2, 70)])[0].first_cell == gone.first_cell
   expect file.read_body(gone) is none
 }
+
+// Returns a file that has these records, with a header as earlier versions wrote it.
+fn file_without_trail(ids: [u8]) -> List<u8> {
+  io.remove("file")
+  create("file", 1024)
+  var file = reopen().0
+  _ = file.add(ids.map(id => sample(id, 3)))
+  encoded = Header { ..file.header, trail: 0 }.encode()
+  concat([encoded, encoded, io.read("file")[2 * header_bytes..]])
+}
+
+test "a file with no trail opens, and is told from a copy that has the same header" {
+  (ours, theirs) = (file_without_trail([1, 2]), file_without_trail([2, 1]))
+  expect ours[..2 * header_bytes] == theirs[..2 * header_bytes]
+  Fs.files["file"] = ours
+  var file = reopen().0
+  expect file.check_unchanged() succeeds
+
+  Fs.files["file"] = theirs
+  expect file.check_unchanged() fails io.Error { reason: :changed, .. }
+
+  Fs.files["file"] = ours
+  _ = file.add([sample(3, 3)])
+  expect file.check_unchanged() succeeds
+  expect reopen().1.values() == [sample(1, 3), sample(2, 3), sample(3, 3)]
+}

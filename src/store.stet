@@ -35,6 +35,11 @@ pub type Store {
     if succeeds { @counted_bytes() == (old self).counted_bytes() }
   }
 
+  // Every change makes sure that the file is still the one that it knows, before it writes to it.
+  claim every pub method {
+    before io.File.write_at(_, _, _) { RecordFile.check_unchanged returned _ }
+  }
+
   // A refusal leaves the store as it was, both in memory and in its file. The snapshots'
   // methods can't fail with an `io.Error`, so they have their own forms of this claim.
   claim every method except [open_snapshot, close_snapshot] {
@@ -563,6 +568,7 @@ pub fn Store.unpin(edit self, name: Str) {
 
   some(:pin(record)) =
     @history.timeline.holds.get(name)?.kind else fail NameProblem.no_such_pin(name)
+  @file.check_unchanged()
   @file.remove([record])
   @history.release(name)
 }
@@ -632,6 +638,7 @@ fn Store.make_room(
   needed = records.sum(record => @file.cost(record))
   free = @file.free_bytes() - if may_use_reserve { 0 } else { @reserve() }
   discarded = thin(edit @history, needed, free, span)
+  @file.check_unchanged()
   if not discarded.is_empty() {
     // If the disk is fuller than the budget, that has to come out before any history is gone.
     @file.grow_for(needed - discarded.sum(moment => moment.bytes()))
