@@ -20,3 +20,24 @@ writing=$(cost roomy gifts)
 echo "gifts: $refusing ms in the full store, and $writing ms in the roomy one"
 test "$(grep -c '^refused: this needs 128 bytes, and at most 64 can be made free$' full.out)" = 48883
 test "$refusing" -le "$writing"
+
+# Whatever comes between two refusals, the second mustn't count the keys again. So these 3,000 rounds
+# have to cost less than the 60,000 writes did, and counting would take much longer.
+expect_quick() {
+  seq 3000 | awk -v round="$1" '{ line = round; gsub(/N/, $0, line); print line }' > rounds
+  rm -rf copy
+  cp -r full copy
+  refusing=$(cost copy rounds)
+  printf '%s: %s ms\n' "$1" "$refusing"
+  test "$(grep -c '^refused: this needs' copy.out)" = 3000
+  test "$refusing" -le "$writing" || failed=1
+}
+
+long=$(printf 'z%0200d' 0)
+failed=0
+expect_quick "pin ${long}N"
+expect_quick "pin ${long}N at 11117"
+expect_quick "open view\nput extra/N x\nclose view"
+expect_quick "open view at 11117\nput extra/N x\nclose view"
+expect_quick "delete gift/11117\nput gift/11117 N\nput extra/N $long"
+test $failed = 0
