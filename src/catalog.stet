@@ -4,6 +4,7 @@ part proofs/catalog
 import ./place { Place }
 import ./versions {
   Entry, Neighbors, Versions, all_are_needed, are_in_order, no_more_is_needed, number_before,
+  same_numbers,
 }
 
 pub type Catalog {
@@ -196,7 +197,7 @@ fn Catalog.add(edit self, key: Str, since: Int, entry: Entry) {
 // Returns how many bytes only `around.moment` needs. `candidates` has each key that changed both at
 // that moment and at the next.
 pub fn Catalog.own_bytes(self, around: Neighbors, candidates: Set<Text>) -> Int {
-  proved require @has_no_waste(around)
+  proved require around.is_ordered()
   proved require every key: Text {
     candidates.has(key)
       or @count_between(key, around.before, around.moment) == 0

@@ -2,11 +2,11 @@
 // moment would free. It holds no values and does no I/O.
 part proofs/history
 
-import ./catalog { Catalog }
+import ./catalog { Catalog, nothing_is_unneeded, one_moment_fewer, one_moment_more }
 import ./place { Place }
 import ./policy { Span }
 import ./timeline { Hold, Number, Retained, Timeline }
-import ./versions { Entry }
+import ./versions { Entry, Neighbors }
 
 // For each retained moment, the keys that differ from the retained moment before it. It only says
 // where to look for versions to free, so no read depends on it.
@@ -16,7 +16,15 @@ pub type History {
   pub readonly timeline: Timeline = Timeline.new(),
   pub readonly catalog: Catalog,
   changed: Changed = Map(),
+
+  // What giving up every unprotected moment would free. A refusal has to count every key to learn
+  // that, so it's remembered, and kept up to date for as long as that's cheap.
+  spare: Int? = none,
 }
+  claim if @spare is some(bytes) {
+    bytes == bytes_of(@timeline, @catalog) - protected_bytes_of(@timeline, @catalog)
+  }
+
   // No version is stored unless a retained moment sees it.
   claim @catalog.is_written_by(@timeline.latest())
   claim lists_every_version(@changed, @timeline, @catalog)
@@ -64,15 +72,19 @@ spec fn is_weighed(timeline: Timeline, catalog: Catalog, index: Int) -> Bool {
 }
 
 // What the records of all its moments and versions take.
-pub spec fn History.bytes(self) -> Int {
-  @timeline.moments.sum(retained => retained.record.bytes) + @catalog.bytes()
+pub spec fn History.bytes(self) -> Int { bytes_of(@timeline, @catalog) }
+
+spec fn bytes_of(timeline: Timeline, catalog: Catalog) -> Int {
+  timeline.moments.sum(retained => retained.record.bytes) + catalog.bytes()
 }
 
 // What it would take to store only the protected moments: a record for each, and for each
 // difference from the one before it.
-pub spec fn History.protected_bytes(self) -> Int {
-  kept = @timeline.protected_numbers()
-  @timeline.protected_records().sum(pair => pair.1.bytes) + @catalog.bytes_to_store(kept, kept.size)
+pub spec fn History.protected_bytes(self) -> Int { protected_bytes_of(@timeline, @catalog) }
+
+spec fn protected_bytes_of(timeline: Timeline, catalog: Catalog) -> Int {
+  kept = timeline.protected_numbers()
+  timeline.protected_records().sum(pair => pair.1.bytes) + catalog.bytes_to_store(kept, kept.size)
 }
 
 // What giving up every unprotected moment would free.
@@ -83,6 +95,13 @@ pub spec fn History.lists(self, discarded: Discarded) -> Bool {
   any retained in @timeline.moments {
     retained.number == discarded.number and retained.own_bytes == discarded.total()
   }
+}
+
+// True if nothing differs but whether the spare bytes have been counted.
+pub spec fn History.is_same_as(self, other: History) -> Bool {
+  identical(@timeline, other.timeline)
+    and identical(@catalog, other.catalog)
+    and identical(@changed, other.changed)
 }
 
 // No earlier moment has come back, and each one that remains reads as it did.
@@ -184,23 +203,77 @@ pub fn History.add(
   }
 
   prove every key: Text { @catalog.count_between(key, @timeline.latest(), number) == 0 }
+  previous = @timeline.latest()
   @catalog.add_all(number, entries)
   @changed[number] = Set.of(entries.keys())
   @timeline.add(Retained { number, time, record, own_bytes: record.bytes })
   weigh(edit @timeline, @catalog, @changed, @timeline.moments.size - 2)
+
+  // The moment that was the latest may have lost its protection.
+  if @spare.take() is some(spare) and previous > 0 {
+    if bytes_to_protect(@timeline, @catalog, @changed, previous) is some(bytes) {
+      proof one_moment_later(@timeline, @catalog, @changed, old self, bytes)
+      @spare = spare + bytes
+    }
+  }
 }
 
 pub fn History.hold(edit self, name: Str, hold: Hold) {
   claim succeeds == (old self).timeline.has(hold.moment)
   claim if succeeds { @timeline.holds.get(name) == hold }
 
+  _ = @timeline.find(hold.moment)
+  bytes = if @spare is none {
+    none
+  } else {
+    bytes_to_protect(@timeline, @catalog, @changed, hold.moment)
+  }
+
   @timeline.hold(name, hold)
+  if @spare.take() is some(spare) and bytes is some(taken) {
+    proof one_more_protected(@timeline, old @timeline, @catalog, hold.moment, taken)
+    @spare = spare - taken
+  }
 }
 
 pub fn History.release(edit self, name: Str) {
   claim identical(SpecMap.of(@timeline.holds), SpecMap.of(old @timeline.holds).without(name))
 
+  moment = @timeline.holds.get(name)?.moment else return
   @timeline.release(name)
+  if @spare.take() is some(spare)
+      and bytes_to_protect(@timeline, @catalog, @changed, moment) is some(bytes) {
+    proof one_more_protected(old @timeline, @timeline, @catalog, moment, bytes)
+    @spare = spare + bytes
+  }
+}
+
+// True if protecting this moment too would take that many of the spare bytes.
+spec fn takes_to_protect(timeline: Timeline, catalog: Catalog, number: Int, bytes: Int) -> Bool {
+  if timeline.is_protected(number) { return bytes == 0 }
+  any retained in timeline.moments {
+    any around: Neighbors {
+      retained.number == number
+        and around.moment == number
+        and timeline.is_unprotected_gap(around)
+        and bytes == retained.record.bytes + catalog.bytes_only_for(around)
+    }
+  }
+}
+
+// Returns none if working that out could take more than the keys of the next moment.
+fn bytes_to_protect(timeline: Timeline, catalog: Catalog, changed: Changed, number: Int) -> Int? {
+  proved require timeline.has(number), lists_every_version(changed, timeline, catalog)
+  proved require every i in 0..timeline.moments.size - 1 { is_weighed(timeline, catalog, i) }
+
+  claim if result is some(bytes) { takes_to_protect(timeline, catalog, number, bytes) }
+
+  around = timeline.protected_around(number) else return 0
+  index = timeline.find(number) catch _ { panic("the moment isn't retained") }
+  nearest = timeline.neighbors(index)
+  if around == nearest { return timeline.moments[index].own_bytes }
+  if around.after != nearest.after { return none }
+  timeline.moments[index].record.bytes + catalog.own_bytes(around, changed[around.after])
 }
 
 // Gives up moments, the cheapest first, until that has freed `wanted` bytes.
@@ -244,13 +317,16 @@ pub fn History.free(edit self, wanted: Int, span: Span) -> List<Discarded> fails
   claim if succeeds and result.first() is some(first) { (old self).lists(first) }
 
   // A refusal costs no history, and nor does a write that fits already.
-  claim if fails or wanted <= 0 { identical(self, old self) }
+  claim if fails or wanted <= 0 { @is_same_as(old self) }
 
   if wanted <= 0 { return [] }
-  protected = @timeline.protected()
-  available = @freeable_bytes(protected, enough: wanted)
-  if available < wanted { fail NoRoom { wanted, available } }
+  available = @spare else @freeable_bytes(enough: wanted)
+  if available < wanted {
+    @spare = available
+    fail NoRoom { wanted, available }
+  }
 
+  protected = @timeline.protected()
   var discards = List<Discarded>(), freed = 0
   while freed < wanted {
     invariant if discards.first() is some(first) {
@@ -283,9 +359,7 @@ pub fn History.free(edit self, wanted: Int, span: Span) -> List<Discarded> fails
 
 // Returns how many bytes giving up every unprotected moment would free. It stops counting once it
 // has reached `enough`, which is usually long before it has seen every key.
-fn History.freeable_bytes(self, protected: Set<Int>, enough: Int) -> Int {
-  proved require every number: Int { protected.has(number) == @timeline.is_protected(number) }
-
+fn History.freeable_bytes(self, enough: Int) -> Int {
   claim result == @spare_bytes() or enough <= result <= @spare_bytes()
 
   spec numbers = @timeline.protected_numbers()
@@ -294,6 +368,7 @@ fn History.freeable_bytes(self, protected: Set<Int>, enough: Int) -> Int {
     @timeline.records().sum(pair => if @timeline.is_protected(pair.0) { 0 } else { pair.1.bytes })
   prove @spare_bytes()
     == of_moments + @catalog.bytes() - @catalog.bytes_to_store(numbers, numbers.size)
+  protected = @timeline.protected()
   var bytes = 0, kept = List<Int>()
   for index, retained in @timeline.moments {
     spec done = @timeline.records()[..index]
@@ -363,6 +438,7 @@ fn History.discard(edit self, index: Int) -> Discarded {
     @timeline.has(number) == ((old self).timeline.has(number) and number != result.number)
   }
 
+  @spare = @spare.map(spare => spare - @timeline.moments[index].own_bytes)
   around = @timeline.neighbors(index)
   var records: List<Place> = [@timeline.remove(index).record]
 

@@ -133,7 +133,10 @@ fn Model.cheapest(self, held: [Int], span: Span) -> Int {
 type Wanted = Int where 0 <= it <= 150
 type Step = write(List<Change>, seconds_later: u8) | hold(Key) | release(Key) | free(Wanted)
 
-test "making room gives up the cheapest moments, or none if it can't succeed" (steps: List<Step>) {
+test "making room gives up the cheapest moments, or none if it can't succeed" (
+  steps: List<Step>,
+  refuses_often: Bool,
+) {
   var history = History.new(deletion_bytes)
   var model = Model {}
   var holds = Map<Text, Int>()
@@ -141,6 +144,13 @@ test "making room gives up the cheapest moments, or none if it can't succeed" (s
   write(edit history, edit model, [:put(:a, 20), :put(:b, 20)], now)
   for step in steps {
     latest = history.timeline.latest()
+    if refuses_often {
+      expect_to_free(edit history, edit model, 1 << 40, holds.values() + [latest], Span {
+        began: now,
+        now,
+      })
+    }
+
     match step {
       :write(changes, seconds_later) => {
         now += 1us + 1s * Int(seconds_later)

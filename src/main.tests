@@ -1478,3 +1478,36 @@ test "a session goes on after an identical copy, or a new link" with scenarios {
     expect result_within(1s, writer) == answers(["wrote moment 1", "wrote moment 2"])
   })
 }
+
+test "each refusal says what can be made free now, whatever came since the last" with scenarios {
+  with_store("1K", () => {
+    big = "put big {"x".repeat(600)}"
+    steps: List<(Text, Text, Int)> = [
+      ("put a 3", "wrote moment 3", 256),
+      ("get a", "a = 3", 256),
+      ("close second", "closed second", 384),
+      ("unpin first", "unpinned first", 576),
+      ("put b 1", "wrote moment 4", 512),
+      ("open old at 1", "opened moment 1 as old", 384),
+      ("delete b", "wrote moment 5", 448),
+      ("pin mid at 2", "pinned moment 2 as mid", 256),
+    ]
+    refusal = "refused: this needs 768 bytes, and at most N can be made free"
+    expect session(
+      ["put a 1", "pin first", "put a 2", "open second"]
+        + steps.flat_map(step => [step.0, big])
+        + ["plan 768", "usage"]
+    )
+      == answers(
+        [
+          "wrote moment 1",
+          "pinned moment 1 as first",
+          "wrote moment 2",
+          "opened moment 2 as second",
+        ]
+          + steps.flat_map(step => [step.1, refusal.replace("N", "{step.2}")])
+          + [refusal.replace("N", "256"), "1024 bytes: 704 used, 0 free, 320 reserved"],
+        1,
+      )
+  })
+}

@@ -43,9 +43,7 @@ pub type Store {
   // A refusal leaves the store as it was, both in memory and in its file. The snapshots'
   // methods can't fail with an `io.Error`, so they have their own forms of this claim.
   claim every method except [open_snapshot, close_snapshot] {
-    if fails and not fails io.Error(_) {
-      identical(self, old self) and io.File.write_at never called
-    }
+    if fails and not fails io.Error(_) { @is_same_as(old self) and io.File.write_at never called }
   }
 
 // Each key's new value, or none to delete it.
@@ -129,6 +127,13 @@ pub fn open(folder: Path, wait: Duration = default_wait) -> Store {
 }
 
 pub fn Store.latest(self) -> Int { @history.timeline.latest() }
+
+spec fn Store.is_same_as(self, other: Store) -> Bool {
+  identical(@_lock, other._lock)
+    and identical(@file, other.file)
+    and @history.is_same_as(other.history)
+    and @began == other.began
+}
 
 spec fn Store.hold_named(self, name: Str) -> Hold? { @history.timeline.holds.get(name) }
 

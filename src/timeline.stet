@@ -187,6 +187,12 @@ pub spec fn Timeline.records(self) -> [(Int, Place)] {
   @moments.map(retained => (Int(retained.number), retained.record))
 }
 
+pub spec fn Timeline.numbers(self) -> [Int] {
+  claim are_in_order(result)
+
+  @moments.map(retained => Int(retained.number))
+}
+
 pub spec fn Timeline.protected_numbers(self) -> [Int] {
   claim are_in_order(result)
 
@@ -200,6 +206,40 @@ pub fn Timeline.protected(self) -> Set<Int> {
   numbers.add(@latest())
   for _, hold in @holds { numbers.add(hold.moment) }
   numbers
+}
+
+// Returns the nearest protected moment on each side of this one, or none if it's protected itself.
+pub fn Timeline.protected_around(self, number: Int) -> Neighbors? {
+  proved require @has(number)
+
+  claim (result is none) == @is_protected(number)
+  claim if result is some(around) { around.moment == number and @is_unprotected_gap(around) }
+
+  var before = 0, after = @latest()
+  for _, hold in @holds {
+    invariant 0 <= before < number <= after
+      and (before == 0 or @is_protected(before))
+      and @is_protected(after)
+    invariant after <= @latest() and every name, done in @holds {
+      _rest.has(name) or done.moment <= before or done.moment >= after
+    }
+
+    if hold.moment < number {
+      before = max(before, hold.moment)
+    } else {
+      after = min(after, hold.moment)
+    }
+  }
+
+  if after == number { none } else { Neighbors { before, moment: number, after } }
+}
+
+// True if the neighbors are protected, and no moment between them is.
+pub spec fn Timeline.is_unprotected_gap(self, around: Neighbors) -> Bool {
+  0 <= around.before < around.moment < around.after
+    and (around.before == 0 or @is_protected(around.before))
+    and @is_protected(around.after)
+    and every number: Int { around.is_outside(number) or not @is_protected(number) }
 }
 
 pub fn Timeline.can_add_at(self, time: Moment) -> Bool {

@@ -26,6 +26,8 @@ pub type Versions { pub readonly list: List<Version> = [] }
 // A moment, and the retained moments on each side of it. `before` is 0 if it's the oldest.
 pub data Neighbors { before: Int, moment: Int, after: Int }
 
+pub spec fn Neighbors.is_ordered(self) -> Bool { @before <= @moment <= @after }
+
 // True of both neighbors, and of all the moments beyond them.
 pub spec fn Neighbors.is_outside(self, moment: Int) -> Bool {
   moment <= @before or moment >= @after
@@ -129,14 +131,25 @@ fn Versions.needed_only_by(self, around: Neighbors) -> (Int, Int) {
   (own, if @list[next].entry.is_deletion and not had_value { next + 1 } else { next })
 }
 
-// Returns how many bytes `discard` would release.
+// Returns how many bytes only `around.moment` needs, if no other moment between the neighbors
+// stays.
 pub fn Versions.own_bytes(self, around: Neighbors) -> Int {
   claim every size: Size {
-    if @has_no_waste(around) and @deletions_take(size) { result == @bytes_only_for(around, size) }
+    if around.is_ordered() and @deletions_take(size) { result == @bytes_only_for(around, size) }
   }
 
   (start, end) = @needed_only_by(around)
-  @list[start..end].sum(version => version.entry.place.bytes)
+  if start == end { return 0 }
+
+  // A deletion is saved if the key is there at both neighbors but not at this moment, or the
+  // reverse.
+  (own, later) = (@list[start].entry, @list[@count_at(around.after) - 1].entry)
+  if own.is_deletion {
+    return if later.is_deletion or @value_at(around.before) is none { 0 } else { own.place.bytes }
+  }
+
+  own.place.bytes
+    + if later.is_deletion and @value_at(around.before) is none { later.place.bytes } else { 0 }
 }
 
 // Removes the versions that only `around.moment` needs, and returns their places.
@@ -181,6 +194,14 @@ pub spec fn are_in_order(numbers: [Int]) -> Bool {
 }
 
 pub spec fn number_before(numbers: [Int], index: Int) -> Int { numbers.get(index - 1) else 0 }
+
+// True if the moment isn't among `kept`, and its neighbors are the nearest that are.
+pub spec fn Neighbors.is_gap_in(self, kept: [Int]) -> Bool {
+  @before < @moment < @after
+    and (@before == 0 or kept.has(@before))
+    and kept.has(@after)
+    and every number in kept { @is_outside(number) }
+}
 
 // What it takes to store the key at just the first `count` of these moments.
 pub spec fn Versions.bytes_to_store(self, kept: [Int], count: Int, deletion_bytes: Int) -> Int {

@@ -81,3 +81,85 @@ pub proof fn thinning_keeps_the_rest(
     thinning_keeps_the_rest(catalog, was, around, kept, count - 1)
   }
 }
+
+// What the first `count` moments take doesn't depend on those after them, or on later writes.
+pub proof fn same_start_same_bytes(
+  catalog: Catalog,
+  other: Catalog,
+  kept: [Int],
+  others: [Int],
+  count: Int,
+) {
+  require are_in_order(kept), are_in_order(others), 0 <= count <= kept.size, count <= others.size
+  require every i in 0..count { kept[i] == others[i] }
+  require every i in 0..count {
+    catalog.bytes_between(number_before(kept, i), kept[i])
+      == other.bytes_between(number_before(kept, i), kept[i])
+  }
+
+  claim catalog.bytes_to_store(kept, count) == other.bytes_to_store(others, count)
+
+  if count > 0 {
+    same_start_same_bytes(catalog, other, kept, others, count - 1)
+  }
+}
+
+// Leaving out one moment saves what only it needs.
+pub proof fn one_index_fewer(catalog: Catalog, kept: [Int], fewer: [Int], index: Int, count: Int) {
+  require are_in_order(kept), are_in_order(fewer), 0 <= index, index + 2 <= count <= kept.size
+  require fewer == kept.without(index)
+  claim catalog.bytes_to_store(kept, count) - catalog.bytes_to_store(fewer, count - 1)
+    == catalog.bytes_between(number_before(kept, index), kept[index])
+      + catalog.bytes_between(kept[index], kept[index + 1])
+      - catalog.bytes_between(number_before(kept, index), kept[index + 1])
+
+  if count > index + 2 {
+    one_index_fewer(catalog, kept, fewer, index, count - 1)
+  } else {
+    same_start_same_bytes(catalog, catalog, kept, fewer, index)
+    prove catalog.bytes_to_store(kept, index + 1)
+      == catalog.bytes_to_store(kept, index)
+        + catalog.bytes_between(number_before(kept, index), kept[index])
+  }
+}
+
+// The same, for lists that are known only by their members.
+pub proof fn one_moment_fewer(catalog: Catalog, kept: [Int], fewer: [Int], around: Neighbors) {
+  require are_in_order(kept), are_in_order(fewer), around.is_gap_in(fewer)
+  require kept.has(around.moment), every number in fewer { kept.has(number) }
+  require every number in kept { number == around.moment or fewer.has(number) }
+  claim catalog.bytes_to_store(kept, kept.size)
+    == catalog.bytes_to_store(fewer, fewer.size) + catalog.bytes_only_for(around)
+
+  if kept.find_where(number => number == around.moment) is some(index) {
+    rest = kept.without(index)
+    prove every number in fewer { number != around.moment and rest.has(number) }
+    prove every number in rest { number != around.moment and kept.has(number) }
+    same_numbers(fewer, rest)
+    prove index + 1 < kept.size
+    prove fewer[index] == kept[index + 1] and kept[index + 1] == around.after
+    prove number_before(kept, index) == around.before
+    one_index_fewer(catalog, kept, fewer, index, kept.size)
+  }
+}
+
+// Keeping a new latest moment too takes just its differences from the one before.
+pub proof fn one_moment_more(
+  catalog: Catalog,
+  was: Catalog,
+  kept: [Int],
+  fewer: [Int],
+  latest: Int,
+) {
+  require are_in_order(kept),
+    are_in_order(fewer),
+    kept == fewer + [latest],
+    catalog.has_grown_from(was, latest)
+  claim catalog.bytes_to_store(kept, kept.size)
+    == was.bytes_to_store(fewer, fewer.size)
+      + catalog.bytes_between(number_before(fewer, fewer.size), latest)
+
+  prove every i in 0..fewer.size { number_before(kept, i) < kept[i] < kept[fewer.size] }
+
+  same_start_same_bytes(catalog, was, kept, fewer, fewer.size)
+}

@@ -73,3 +73,12 @@ pub proof fn no_more_is_needed(versions: Versions, kept: [Int], count: Int, size
 
   if count > 0 { no_more_is_needed(versions, kept, count - 1, size) }
 }
+
+pub proof fn same_numbers(first: [Int], second: [Int]) {
+  require are_in_order(first), are_in_order(second)
+  require every number in first { second.has(number) }
+  require every number in second { first.has(number) }
+  claim first == second
+
+  same_members_sorted(first, second, (a, b) => a < b)
+}
