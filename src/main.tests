@@ -1511,3 +1511,60 @@ test "each refusal says what can be made free now, whatever came since the last"
       )
   })
 }
+
+fn would_discard(moments: [(Int, Int)]) -> List<Text> {
+  moments.map(((number, bytes)) => "would discard moment {number}, freeing {bytes} bytes")
+}
+
+fn put_report(minute: Int) -> List<Text> {
+  ["clock 2026-12-01T09:0{minute}:00Z", "put report {"{minute}".repeat(1024)}"]
+}
+
+test "small moments are spared when a bulky one is enough without them" with scenarios {
+  with_store("3584", () => {
+    days = List.filled_by(6, index => index + 1)
+    _ = session(
+      days.flat_map(day => ["clock 2026-01-0{day}", "put total {day}"])
+        + put_report(0)
+        + put_report(1)
+    )
+    small = would_discard([(1, 128), (2, 128), (4, 128), (5, 128), (3, 128), (6, 64)])
+    bulky = would_discard([(7, 1216)])
+    plans = [768, 769, 1280, 1281, 1792, 1984, 1985].map(bytes => "plan {bytes}")
+    expect session(["clock 2026-12-01T09:02:00Z"] + plans) == answers(
+      small
+        + bulky
+        + bulky
+        + small[..1]
+        + bulky
+        + small[..4]
+        + bulky
+        + small
+        + bulky
+        + ["refused: this needs 1985 bytes, and at most 1984 can be made free"],
+      1,
+    )
+
+    usage = "3584 bytes: 3200 used, 64 free, 320 reserved"
+    expect session(["usage"] + put_report(2) + ["usage", "get total at 2026-01-03"]) == answers([
+      usage,
+      "discarded moment 7, freeing 1216 bytes",
+      "wrote moment 9",
+      usage,
+      "total = 3",
+    ])
+    expect session(
+      ["open held at 8", "plan 1216", "close held"] + put_report(3) + ["history total"]
+    )
+      == answers(
+        [
+          "opened moment 8 as held",
+          "refused: this needs 1216 bytes, and at most 768 can be made free",
+          "closed held",
+          "discarded moment 8, freeing 1216 bytes",
+          "wrote moment 10",
+        ] + days.map(day => "moment {day} at 2026-01-0{day}T00:00:00.000Z: total = {day}"),
+        1,
+      )
+  })
+}
