@@ -90,6 +90,15 @@ spec fn protected_bytes_of(timeline: Timeline, catalog: Catalog) -> Int {
 // What giving up every unprotected moment would free.
 pub spec fn History.spare_bytes(self) -> Int { @bytes() - @protected_bytes() }
 
+// True unless this moment is missing from `kept`, and `room` more bytes would do to keep it too.
+pub spec fn History.has_no_room_for(self, retained: Retained, kept: [Int], room: Int) -> Bool {
+  every around: Neighbors {
+    if around.moment == retained.number and around.is_gap_in(kept) {
+      retained.record.bytes + @catalog.bytes_only_for(around) > room
+    }
+  }
+}
+
 // True if it has this moment, and says that giving it up would free just those bytes.
 pub spec fn History.lists(self, discarded: Discarded) -> Bool {
   any retained in @timeline.moments {
@@ -311,6 +320,17 @@ pub fn History.free(edit self, wanted: Int, span: Span) -> List<Discarded> fails
 
   claim if succeeds and result.last() is some(final) {
     result.sum(gone => gone.total()) - final.total() < wanted
+  }
+
+  // No moment goes that could have been kept, given the others that go.
+  claim if succeeds {
+    every retained in old @timeline.moments {
+      (old self).has_no_room_for(
+        retained,
+        @timeline.numbers(),
+        result.sum(gone => gone.total()) - wanted,
+      )
+    }
   }
 
   // The first to go frees what it was listed with. Its neighbors are then weighed again.

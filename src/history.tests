@@ -36,9 +36,11 @@ fn bytes_to_store(copies: [Copy]) -> Int {
   bytes
 }
 
-fn Model.bytes_only_for(self, number: Int) -> Int {
-  bytes_to_store(@copies) - bytes_to_store(@copies.filter(other => other.number != number))
+fn Model.bytes_freed_by(self, numbers: [Int]) -> Int {
+  bytes_to_store(@copies) - bytes_to_store(@copies.filter(other => not numbers.has(other.number)))
 }
+
+fn Model.bytes_only_for(self, number: Int) -> Int { @bytes_freed_by([number]) }
 
 fn Model.new_place(edit self, bytes: Size) -> Place {
   @records_made += 1
@@ -182,14 +184,48 @@ fn expect_to_free(edit history: History, edit model: Model, wanted: Int, held: [
     return
   }
 
+  var trial = copy model, chosen = List<Int>()
+  while model.bytes_freed_by(chosen) < wanted {
+    number = trial.cheapest(held, span)
+    chosen.push(number)
+    trial.copies.retain(each_copy => each_copy.number != number)
+  }
+
+  for number in chosen.reversed() {
+    others = chosen.filter(other => other != number)
+    if model.bytes_freed_by(others) >= wanted { chosen = others }
+  }
+
   var expected = List<(Int, Int)>()
-  while expected.sum(pair => pair.1) < wanted {
-    number = model.cheapest(held, span)
+  for number in chosen {
     expected.push((number, model.bytes_only_for(number)))
     model.copies.retain(each_copy => each_copy.number != number)
   }
 
   expect history.free(wanted, span).map(gone => (gone.number, gone.bytes())) == expected
+}
+
+data Written { changes: List<Change>, seconds_later: u16, hold_chance: u8 }
+type Past = List<Written> where 6 <= it.size <= 14
+
+// Generated steps seldom give up many moments at once, so this tries many amounts on one history.
+test "however much is wanted, each moment that the others can do without is spared" (past: Past) {
+  set_time_limit(120s)
+  var history = History.new(deletion_bytes), model = Model {}
+  var now = Moment.epoch(), held: List<Int> = [past.size]
+  for index, written in past {
+    now += 1us + 1s * Int(written.seconds_later)
+    write(edit history, edit model, written.changes.first_items(2), now)
+    if written.hold_chance % 8 == 7 {
+      history.hold("{index}", Hold { moment: index + 1, kind: :snapshot })
+      held.push(index + 1)
+    }
+  }
+
+  for wanted in 1..bytes_to_store(model.copies) by 2 {
+    var thinned = copy history, expected = copy model
+    expect_to_free(edit thinned, edit expected, wanted, held, Span { began: Moment.epoch(), now })
+  }
 }
 
 test "a long, steady history is left dense near the present, and still reaches far back" {

@@ -104,6 +104,9 @@ fn Model.forget(edit self, discarded: [Discarded], wanted_free: Int) {
   }
 
   expect capacity - @bytes_to_store(@retained) >= wanted_free
+  for gone in discarded {
+    expect capacity - @bytes_to_store((@retained + [gone.number]).sorted()) < wanted_free
+  }
 }
 
 fn Model.choose(self, choice: Int) -> Int { @retained[choice % @retained.size] }
