@@ -19,6 +19,7 @@
    it did just before.
 10. A read at a date or time never shows a write from a later day or millisecond.
 11. A session never writes into a different copy that replaced its store between commands.
+12. No change gives up a moment that it could have kept, given the others that it gives up.
 
 ## Other rules that a user would notice
 - The budget limits the file, and not just the live data. So the store never makes a second copy of
@@ -44,8 +45,6 @@
 - Room is made in a commit of its own. So a kill or a failing disk can leave moments discarded, with
   no line printed, for a write that then wasn't made. `moments` shows what remains. A disk that's too
   full for the file to grow fails the write before anything is given up.
-- Small moments that were chosen first still go when a bulky one follows, even if that would have
-  been enough alone.
 - Moments that tie are given up oldest first. The oldest moment's gap starts at the store's first write.
 - Each moment is at least a microsecond later than the one before, even if the clock has gone back.
   `clock` stops the session at a time in the future, or a second or more before the latest moment.

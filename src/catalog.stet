@@ -206,10 +206,29 @@ pub fn Catalog.own_bytes(self, around: Neighbors, candidates: Set<Text>) -> Int 
 
   claim result == @bytes_only_for(around)
 
+  proof adds_up_by_key(self, around)
+  @own_bytes_of(around, candidates)
+}
+
+// The part of `bytes_only_for` that's in these keys.
+pub spec fn Catalog.share_of(self, around: Neighbors, keys: Set<Text>) -> Int {
+  @keys.entry_list().sum(entry => if keys.has(entry.key) {
+    entry.value.bytes_only_for(around, @deletion_bytes)
+  } else {
+    0
+  })
+}
+
+// Returns how many bytes of these keys only `around.moment` needs.
+pub fn Catalog.own_bytes_of(self, around: Neighbors, keys: Set<Text>) -> Int {
+  proved require around.is_ordered()
+
+  claim result == @share_of(around, keys)
+
   var bytes = 0
-  for key in candidates {
+  for key in keys {
     invariant bytes
-      == @keys.entry_list().sum(entry => if candidates.has(entry.key) and not _rest.has(entry.key) {
+      == @keys.entry_list().sum(entry => if keys.has(entry.key) and not _rest.has(entry.key) {
         entry.value.bytes_only_for(around, @deletion_bytes)
       } else {
         0
@@ -218,7 +237,6 @@ pub fn Catalog.own_bytes(self, around: Neighbors, candidates: Set<Text>) -> Int 
     bytes += @keys[key].own_bytes(around)
   }
 
-  proof adds_up_by_key(self, around)
   bytes
 }
 

@@ -1,12 +1,15 @@
 // The index of a store: which record each key has at each retained moment, and what giving up a
 // moment would free. It holds no values and does no I/O.
-part proofs/history
+part thinning, proofs/history, proofs/thinning
 
-import ./catalog { Catalog, nothing_is_unneeded, one_moment_fewer, one_moment_more }
+import ./catalog {
+  Catalog, nothing_is_unneeded, one_moment_fewer, one_moment_more, no_moment_saves_bytes,
+  neighbors_need_nothing, only_changed_keys_differ, thinning_keeps_the_rest, two_sets_add_up,
+}
 import ./place { Place }
 import ./policy { Span }
 import ./timeline { Hold, Number, Retained, Timeline }
-import ./versions { Entry, Neighbors }
+import ./versions { Entry, Neighbors, are_in_order, number_before, same_numbers }
 
 // For each retained moment, the keys that differ from the retained moment before it. It only says
 // where to look for versions to free, so no read depends on it.
@@ -278,14 +281,15 @@ fn bytes_to_protect(timeline: Timeline, catalog: Catalog, changed: Changed, numb
   claim if result is some(bytes) { takes_to_protect(timeline, catalog, number, bytes) }
 
   around = timeline.protected_around(number) else return 0
-  index = timeline.find(number) catch _ { panic("the moment isn't retained") }
+  index = timeline.index_of(number)
   nearest = timeline.neighbors(index)
   if around == nearest { return timeline.moments[index].own_bytes }
   if around.after != nearest.after { return none }
   timeline.moments[index].record.bytes + catalog.own_bytes(around, changed[around.after])
 }
 
-// Gives up moments, the cheapest first, until that has freed `wanted` bytes.
+// Frees `wanted` bytes. It chooses the cheapest moments until they're enough, and gives up those of
+// them that are needed.
 pub fn History.free(edit self, wanted: Int, span: Span) -> List<Discarded> fails NoRoom {
   // Every moment that remains reads exactly as it did.
   claim every retained in @timeline.moments {
@@ -340,46 +344,85 @@ pub fn History.free(edit self, wanted: Int, span: Span) -> List<Discarded> fails
   claim if fails or wanted <= 0 { @is_same_as(old self) }
 
   if wanted <= 0 { return [] }
-  available = @spare else @freeable_bytes(enough: wanted)
+  if @spare is some(spare) and spare < wanted { fail NoRoom { wanted, available: spare } }
+
+  protected = @timeline.protected()
+  available = @spare else @freeable_bytes(protected, enough: wanted)
   if available < wanted {
     @spare = available
     fail NoRoom { wanted, available }
   }
 
-  protected = @timeline.protected()
-  var discards = List<Discarded>(), freed = 0
-  while freed < wanted {
+  var weights = Weights()
+  chosen = @choose(wanted, protected, span, edit weights)
+  @discard_all(@spare_unneeded(chosen, edit weights))
+}
+
+fn History.discard_all(edit self, choice: Choice) -> List<Discarded> {
+  proved require @is_split_into(choice.kept, choice.going)
+  proved require every gone in choice.going { @has_no_room_for(gone, choice.kept, choice.surplus) }
+
+  claim identical(@timeline.holds, old @timeline.holds)
+    and @timeline.latest() == (old self).timeline.latest()
+  claim @timeline.numbers() == choice.kept and @bytes() == (old self).bytes_to_keep(choice.kept)
+  claim @bytes() == (old self).bytes() - result.sum(gone => gone.total())
+  claim every number: Int {
+    result.any(gone => gone.number == number)
+      == ((old self).timeline.has(number) and not @timeline.has(number))
+  }
+
+  claim if result.first() is some(first) { (old self).lists(first) }
+  claim if result.last() is some(final) { final.total() > choice.surplus }
+
+  spec kept = choice.kept
+  var discards = List<Discarded>()
+  for turn, chosen in choice.going {
     invariant if discards.first() is some(first) {
       (old self).lists(first)
     } else {
       identical(self, old self)
     }
 
-    // What the protected moments need never changes, so each discard comes out of the spare bytes.
-    invariant @protected_bytes() == (old self).protected_bytes()
-    invariant @bytes() == (old self).bytes() - freed and freed == discards.sum(gone => gone.total())
+    invariant @keeps_past_of(old self) and @bytes_to_keep(kept) == (old self).bytes_to_keep(kept)
+    invariant @bytes() == (old self).bytes() - discards.sum(gone => gone.total())
     invariant identical(@timeline.holds, old @timeline.holds)
       and @timeline.latest() == (old self).timeline.latest()
-
-    cheapest = policy.cheapest(@timeline.moments, protected, span)
-
-    // The discards never run out before they've freed what was counted.
-    prove cheapest is not none by {
-      if cheapest is none { nothing_is_wasted(self) }
+    invariant discards.size == turn
+      and every i in 0..turn { discards[i].number == choice.going[i].number }
+    invariant every number: Int {
+      @timeline.has(number)
+        == ((old self).timeline.has(number)
+          and every i in 0..turn { choice.going[i].number != number })
     }
 
-    index = cheapest else never
-    discarded = @discard(index)
-    freed += discarded.bytes()
-    discards.push(discarded)
+    invariant every retained in @timeline.moments {
+      @has_no_room_for(retained, kept, choice.surplus)
+    }
+
+    invariant if discards.last() is some(final)
+        and every retained in @timeline.moments { kept.has(retained.number) } {
+      final.total() > choice.surplus
+    }
+
+    index = @timeline.index_of(chosen.number)
+    spec was = self
+    discards.push(@discard(index))
+    proof discarding_keeps_the_rest(self, was, index, kept, choice.surplus)
   }
 
+  prove every retained in @timeline.moments {
+    @timeline.has(retained.number) and kept.has(retained.number)
+  }
+
+  proof only_kept_remain(self, kept)
   discards
 }
 
 // Returns how many bytes giving up every unprotected moment would free. It stops counting once it
 // has reached `enough`, which is usually long before it has seen every key.
-fn History.freeable_bytes(self, enough: Int) -> Int {
+fn History.freeable_bytes(self, protected: Set<Int>, enough: Int) -> Int {
+  proved require every number: Int { protected.has(number) == @timeline.is_protected(number) }
+
   claim result == @spare_bytes() or enough <= result <= @spare_bytes()
 
   spec numbers = @timeline.protected_numbers()
@@ -388,7 +431,6 @@ fn History.freeable_bytes(self, enough: Int) -> Int {
     @timeline.records().sum(pair => if @timeline.is_protected(pair.0) { 0 } else { pair.1.bytes })
   prove @spare_bytes()
     == of_moments + @catalog.bytes() - @catalog.bytes_to_store(numbers, numbers.size)
-  protected = @timeline.protected()
   var bytes = 0, kept = List<Int>()
   for index, retained in @timeline.moments {
     spec done = @timeline.records()[..index]
@@ -421,6 +463,7 @@ fn weigh(edit timeline: Timeline, catalog: Catalog, changed: Changed, index: Int
       and (i == index or retained.own_bytes == (old timeline.moments)[i].own_bytes)
   }
 
+  claim timeline.records() == (old timeline).records()
   claim timeline.protected_records() == (old timeline).protected_records()
   claim every i in 0..timeline.moments.size - 1 {
     if i == index or is_weighed(old timeline, catalog, i) { is_weighed(timeline, catalog, i) }
@@ -454,6 +497,8 @@ fn History.discard(edit self, index: Int) -> Discarded {
   claim result.total() == (old @timeline.moments)[index].own_bytes
   claim @bytes() == (old self).bytes() - result.total()
   claim @protected_bytes() == (old self).protected_bytes()
+  claim @timeline.records() == (old @timeline).records().without(index)
+  claim @catalog.is_thinned_from(old @catalog, (old @timeline).neighbors(index))
   claim every number: Int {
     @timeline.has(number) == ((old self).timeline.has(number) and number != result.number)
   }

@@ -47,6 +47,8 @@ pub type Timeline {
 
 pub fn Timeline.new() -> Timeline { Timeline {} }
 
+pub fn Timeline.without_holds(self) -> Timeline { Timeline { moments: @moments } }
+
 pub spec fn Timeline.has(self, number: Int) -> Bool {
   any retained in @moments { retained.number == number }
 }
@@ -96,6 +98,15 @@ pub fn Timeline.find(self, number: Int) -> Int fails Unreadable {
 
   before: Int? = if index == 0 { none } else { @moments[index - 1].number }
   fail Unreadable.discarded(before, @moments[index].number)
+}
+
+// Like `find`, for a moment that's known to be retained.
+pub fn Timeline.index_of(self, number: Int) -> Int {
+  proved require @has(number)
+
+  claim 0 <= result < @moments.size and @moments[result].number == number
+
+  @moments.partition_point(retained => retained.number < number)
 }
 
 // True if this is the last retained moment from that millisecond or before.
@@ -193,6 +204,12 @@ pub spec fn Timeline.numbers(self) -> [Int] {
   @moments.map(retained => Int(retained.number))
 }
 
+pub fn Timeline.number_list(self) -> List<Int> {
+  claim result == @numbers()
+
+  @moments.map(retained => Int(retained.number))
+}
+
 pub spec fn Timeline.protected_numbers(self) -> [Int] {
   claim are_in_order(result)
 
@@ -257,6 +274,7 @@ pub fn Timeline.remove(edit self, index: Int) -> Retained {
   proved require 0 <= index < @moments.size - 1
   proved require every _, hold in @holds { hold.moment != @moments[index].number }
 
+  claim @records() == (old self).records().without(index)
   claim @protected_records() == (old self).protected_records()
   claim every number: Int {
     @has(number) == ((old self).has(number) and number != result.number)

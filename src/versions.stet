@@ -26,6 +26,9 @@ pub type Versions { pub readonly list: List<Version> = [] }
 // A moment, and the retained moments on each side of it. `before` is 0 if it's the oldest.
 pub data Neighbors { before: Int, moment: Int, after: Int }
 
+// Another moment between the same neighbors.
+pub fn Neighbors.at(self, moment: Int) -> Neighbors { Neighbors { ..self, moment } }
+
 pub spec fn Neighbors.is_ordered(self) -> Bool { @before <= @moment <= @after }
 
 // True of both neighbors, and of all the moments beyond them.
@@ -143,7 +146,9 @@ pub fn Versions.own_bytes(self, around: Neighbors) -> Int {
 
   // A deletion is saved if the key is there at both neighbors but not at this moment, or the
   // reverse.
-  (own, later) = (@list[start].entry, @list[@count_at(around.after) - 1].entry)
+  is_next_seen = start + 2 == @list.size or @list[start + 2].since > around.after
+  own = @list[start].entry
+  later = @list[if is_next_seen { start + 1 } else { @count_at(around.after) - 1 }].entry
   if own.is_deletion {
     return if later.is_deletion or @value_at(around.before) is none { 0 } else { own.place.bytes }
   }

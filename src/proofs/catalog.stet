@@ -163,3 +163,68 @@ pub proof fn one_moment_more(
 
   same_start_same_bytes(catalog, was, kept, fewer, fewer.size)
 }
+
+// Storing one more moment never takes less.
+pub proof fn no_moment_saves_bytes(catalog: Catalog, around: Neighbors) {
+  claim catalog.bytes_only_for(around) >= 0
+
+  adds_up_by_key(catalog, around)
+  prove every _, versions in catalog.keys {
+    versions.bytes_only_for(around, catalog.deletion_bytes) >= 0
+  }
+}
+
+pub proof fn neighbors_need_nothing(catalog: Catalog, around: Neighbors) {
+  claim catalog.bytes_only_for(around.at(around.before)) == 0
+  claim catalog.bytes_only_for(around.at(around.after)) == 0
+}
+
+// Only a key that changed on both sides of a moment has a share in what that moment needs.
+pub proof fn two_sets_add_up(
+  catalog: Catalog,
+  around: Neighbors,
+  first: Set<Text>,
+  second: Set<Text>,
+) {
+  require every key: Text { not (first.has(key) and second.has(key)) }
+  require every key: Text {
+    first.has(key)
+      or second.has(key)
+      or catalog.count_between(key, around.before, around.moment) == 0
+      or catalog.count_between(key, around.moment, around.after) == 0
+  }
+
+  claim catalog.share_of(around, first) + catalog.share_of(around, second)
+    == catalog.bytes_only_for(around)
+
+  adds_up_by_key(catalog, around)
+  prove every key, versions in catalog.keys {
+    first.has(key)
+      or second.has(key)
+      or versions.bytes_only_for(around, catalog.deletion_bytes) == 0
+  }
+}
+
+// Between the same neighbors, two moments' needs differ only in the keys that changed between them.
+pub proof fn only_changed_keys_differ(
+  catalog: Catalog,
+  earlier: Neighbors,
+  later: Neighbors,
+  keys: Set<Text>,
+) {
+  require earlier.before == later.before, earlier.after == later.after
+  require every key: Text {
+    keys.has(key) or catalog.count_between(key, earlier.moment, later.moment) == 0
+  }
+
+  claim catalog.bytes_only_for(later) - catalog.bytes_only_for(earlier)
+    == catalog.share_of(later, keys) - catalog.share_of(earlier, keys)
+
+  adds_up_by_key(catalog, earlier)
+  adds_up_by_key(catalog, later)
+  prove every key, versions in catalog.keys {
+    keys.has(key)
+      or versions.bytes_only_for(earlier, catalog.deletion_bytes)
+        == versions.bytes_only_for(later, catalog.deletion_bytes)
+  }
+}

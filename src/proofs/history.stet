@@ -1,22 +1,6 @@
 // Lemmas about a history's bytes.
 part of history
 
-// Nothing is stored that no retained moment needs. So a history that has only protected moments
-// left takes just `protected_bytes`.
-proof fn nothing_is_wasted(history: History) {
-  require every retained in history.timeline.moments {
-    history.timeline.is_protected(retained.number)
-  }
-
-  claim history.spare_bytes() == 0
-
-  prove history.timeline.protected_records() == history.timeline.records()
-
-  kept = history.timeline.protected_numbers()
-  prove kept.size == history.timeline.moments.size
-  catalog.nothing_is_unneeded(history.catalog, kept)
-}
-
 // Giving up a moment only changes what the next one has to list.
 proof fn merged_changes_are_listed(
   changed: Changed,
@@ -108,11 +92,11 @@ proof fn protecting_takes(timeline: Timeline, catalog: Catalog, number: Int, byt
 
   spec records = protected_with(timeline, number)
   spec kept = records.map(pair => pair.0)
-  claim versions.are_in_order(kept)
+  claim are_in_order(kept)
     and records.sum(pair => pair.1.bytes) + catalog.bytes_to_store(kept, kept.size)
       == protected_bytes_of(timeline, catalog) + bytes
 
-  prove versions.are_in_order(kept)
+  prove are_in_order(kept)
   if timeline.is_protected(number) {
     filter_same(
       timeline.records(),
@@ -207,7 +191,7 @@ proof fn one_moment_later(
   protecting_takes(timeline, catalog, previous, bytes)
   protected_are_listed(was.timeline)
   fewer = was.timeline.protected_numbers()
-  prove fewer.has(previous) and versions.number_before(fewer, fewer.size) == previous
+  prove fewer.has(previous) and number_before(fewer, fewer.size) == previous
   one_moment_more(
     catalog,
     was.catalog,
@@ -217,6 +201,7 @@ proof fn one_moment_later(
   )
 }
 
+// Nothing is stored that no retained moment needs.
 proof fn all_is_needed(timeline: Timeline, catalog: Catalog, changed: Changed) {
   require catalog.is_written_by(timeline.latest()), lists_every_version(changed, timeline, catalog)
   claim catalog.bytes_to_store(timeline.numbers(), timeline.moments.size) == catalog.bytes()
