@@ -49,6 +49,16 @@ pub fn Discarded.bytes(self) -> Int {
   @records.sum(record => record.bytes)
 }
 
+// A moment that would be given up, and what it would free at that point.
+pub data Planned { number: Int, bytes: Int }
+
+// True if these steps free `wanted` bytes, and wouldn't without the last of them.
+pub spec fn are_just_enough(planned: [Planned], wanted: Int) -> Bool {
+  freed = planned.sum(step => step.bytes)
+  freed >= wanted
+    and if planned.last() is some(final) { freed - final.bytes < wanted } else { true }
+}
+
 // Giving up every unprotected moment would free only `available` bytes of the `wanted`.
 pub data NoRoom { wanted: Int, available: Int }
 
@@ -344,18 +354,57 @@ pub fn History.free(edit self, wanted: Int, span: Span) -> List<Discarded> fails
   claim if fails or wanted <= 0 { @is_same_as(old self) }
 
   if wanted <= 0 { return [] }
-  if @spare is some(spare) and spare < wanted { fail NoRoom { wanted, available: spare } }
-
-  protected = @timeline.protected()
-  available = @spare else @freeable_bytes(protected, enough: wanted)
-  if available < wanted {
-    @spare = available
-    fail NoRoom { wanted, available }
+  var weights = Weights()
+  choice = @decide(wanted, span, edit weights) catch no_room {
+    @spare = no_room.available
+    fail no_room
   }
 
+  @discard_all(choice)
+}
+
+// Returns what `free` would give up, and changes nothing.
+pub fn History.plan(self, wanted: Int, span: Span) -> List<Planned> fails NoRoom {
+  claim fails == (wanted > 0 and wanted > @spare_bytes())
+  claim if succeeds { are_just_enough(result, wanted) }
+
+  if wanted <= 0 { return [] }
   var weights = Weights()
-  chosen = @choose(wanted, protected, span, edit weights)
-  @discard_all(@spare_unneeded(chosen, edit weights))
+  choice = @decide(wanted, span, edit weights)
+  var kept = @timeline.number_list(), planned = List<Planned>()
+  proof everything_is_kept(self)
+  for turn, gone in choice.going {
+    invariant @is_split_into(kept, choice.going[..turn]) and are_right(weights, @catalog)
+    invariant planned.size == turn
+      and planned.sum(step => step.bytes) == @bytes() - @bytes_to_keep(kept)
+    invariant if turn > 0 and @has_no_room_for(choice.going[turn - 1], kept, choice.surplus) {
+      planned[turn - 1].bytes > choice.surplus
+    }
+
+    prove kept.has(gone.number)
+      and kept.has(@timeline.latest())
+      and gone.number < @timeline.latest()
+    index = kept.partition_point(number => number < gone.number)
+    around = Neighbors {
+      before: kept.get(index - 1) else 0,
+      moment: gone.number,
+      after: kept[index + 1],
+    }
+
+    proof one_more_goes(self, kept, choice.going[..turn], index, gone, around)
+    prove choice.going[..turn + 1] == choice.going[..turn] + [gone]
+    planned.push(Planned {
+      number: gone.number,
+      bytes: gone.record.bytes + @weigh_between(around, edit weights),
+    })
+
+    _ = kept.remove(index)
+    prove around.is_gap_in(kept)
+  }
+
+  prove choice.going[..choice.going.size] == choice.going
+  proof same_numbers(kept, choice.kept)
+  planned
 }
 
 fn History.discard_all(edit self, choice: Choice) -> List<Discarded> {

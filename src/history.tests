@@ -180,6 +180,7 @@ fn expect_to_free(edit history: History, edit model: Model, wanted: Int, held: [
   available = bytes_to_store(model.copies)
     - bytes_to_store(model.copies.filter(each_copy => held.has(each_copy.number)))
   if available < wanted {
+    expect history.plan(wanted, span) fails NoRoom { wanted, available }
     expect history.free(wanted, span) fails NoRoom { wanted, available }
     return
   }
@@ -202,6 +203,7 @@ fn expect_to_free(edit history: History, edit model: Model, wanted: Int, held: [
     model.copies.retain(each_copy => each_copy.number != number)
   }
 
+  expect history.plan(wanted, span).map(step => (step.number, step.bytes)) == expected
   expect history.free(wanted, span).map(gone => (gone.number, gone.bytes())) == expected
 }
 

@@ -237,7 +237,7 @@ fn Session.plan(self, bytes: Size) {
   discarded = @store.plan(bytes, @now())
   if discarded.is_empty() { Console.print("nothing would be discarded") }
   for moment in discarded {
-    Console.print("would discard moment {moment.number}, freeing {moment.bytes()} bytes")
+    Console.print("would discard moment {moment.number}, freeing {moment.bytes} bytes")
   }
 }
 

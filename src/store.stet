@@ -1,6 +1,6 @@
 // The storage engine: a history whose records are in a file.
 import io
-import ./history { Discarded, History }
+import ./history { Discarded, History, NoRoom, Planned }
 import ./label { Label, Loader }
 import ./layout { Budget }
 import ./place { Place }
@@ -642,7 +642,10 @@ fn Store.make_room(
 
   needed = records.sum(record => @file.cost(record))
   free = @file.free_bytes() - if may_use_reserve { 0 } else { @reserve() }
-  discarded = thin(edit @history, needed, free, span)
+  discarded = @history.free(needed - free, span) catch no_room {
+    fail refusal(needed, free, no_room)
+  }
+
   @file.check_unchanged()
   if not discarded.is_empty() {
     // If the disk is fuller than the budget, that has to come out before any history is gone.
@@ -654,19 +657,19 @@ fn Store.make_room(
 }
 
 // `free` is negative while a deletion has borrowed from the reserve.
-fn thin(edit history: History, needed: Int, free: Int, span: Span) -> List<Discarded> {
-  history.free(needed - free, span) catch no_room {
-    fail Full { needed, possible: max(free + no_room.available, 0) }
-  }
+fn refusal(needed: Int, free: Int, no_room: NoRoom) -> Full {
+  Full { needed, possible: max(free + no_room.available, 0) }
 }
 
 // Returns what a write that needs this many bytes would give up, and changes nothing.
-pub fn Store.plan(self, needed: Size, now: Moment) -> List<Discarded> {
+pub fn Store.plan(self, needed: Size, now: Moment) -> List<Planned> {
   claim fails == (needed > @room() + max(@history.spare_bytes(), 0))
-  claim if succeeds { free_just_enough(result, needed - @room()) }
+  claim if succeeds { history.are_just_enough(result, needed - @room()) }
 
-  var trial = copy @history
-  thin(edit trial, needed, @file.free_bytes() - @reserve(), @span_until(now))
+  free = @file.free_bytes() - @reserve()
+  @history.plan(needed - free, @span_until(now)) catch no_room {
+    fail refusal(needed, free, no_room)
+  }
 }
 
 pub fn Store.usage(self) -> Usage {

@@ -171,9 +171,13 @@ fn commit_both(edit store: Store, edit model: Model, changes: Changes, now: Mome
   }
 
   // A plan is for a write that has a put.
-  planned: List<Discarded>? = if reserve > 0 { store.plan(needed, now) } else { none }
+  planned: List<Planned>? = if reserve > 0 { store.plan(needed, now) } else { none }
   outcome = store.write(changes, now)
-  if planned is some(discarded) { expect outcome.discarded == discarded }
+  if planned is some(steps) {
+    expect outcome.discarded.map(gone => Planned { number: gone.number, bytes: gone.bytes() })
+      == steps
+  }
+
   model.forget(outcome.discarded, wanted_free: needed + reserve)
   model.copies.push(values)
   model.retained.push(model.copies.size)
@@ -362,7 +366,7 @@ test "a plan and the next write both pay back what a deletion has borrowed" {
   expect store.usage() == Usage { budget: 1024, used: 13 * 64, free: 0, reserved: 3 * 64 }
 
   // Giving up the first moment frees three cells, and two of those are owed.
-  expect store.plan(64, Moment.epoch()).map(gone => gone.bytes()) == [3 * 64]
+  expect store.plan(64, Moment.epoch()).map(gone => gone.bytes) == [3 * 64]
   expect store.plan(2 * 64, Moment.epoch()) fails Full { needed: 2 * 64, possible: 64 }
   expect store.put("c", "1") fails Full { needed: 2 * 64, possible: 64 }
 }
@@ -377,7 +381,7 @@ test "a large budget is counted in its larger cells, and keeps two of them for d
   now = Moment.from_seconds(1)
   possible = free + 2 * cell_bytes
   expect store.plan(free, now).is_empty()
-  expect store.plan(free + 1, now).map(gone => gone.bytes()) == [2 * cell_bytes]
+  expect store.plan(free + 1, now).map(gone => gone.bytes) == [2 * cell_bytes]
   expect store.plan(possible + 1, now) fails Full { needed: possible + 1, possible }
 }
 

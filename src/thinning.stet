@@ -41,6 +41,29 @@ spec fn History.frees(self, choice: Choice, wanted: Int) -> Bool {
     and @bytes() - @bytes_to_keep(choice.kept) == wanted + choice.surplus
 }
 
+// Returns which moments have to go, to free `wanted` bytes.
+fn History.decide(self, wanted: Int, span: Span, edit weights: Weights) -> Choice fails NoRoom {
+  proved require wanted > 0, are_right(weights, @catalog)
+
+  claim fails == (wanted > @spare_bytes())
+  claim if fails NoRoom(no_room) { no_room.available == @spare_bytes() }
+  claim if succeeds { @frees(result, wanted) and are_right(weights, @catalog) }
+  claim if succeeds {
+    every gone in result.going { @has_no_room_for(gone, result.kept, result.surplus) }
+  }
+
+  if @spare is some(available) and available < wanted { fail NoRoom { wanted, available } }
+
+  protected = @timeline.protected()
+  if @spare is none {
+    available = @freeable_bytes(protected, enough: wanted)
+    if available < wanted { fail NoRoom { wanted, available } }
+  }
+
+  chosen = @choose(wanted, protected, span, edit weights)
+  @spare_unneeded(chosen, edit weights)
+}
+
 // The keys that changed over a run of moments. It only names the moment with the largest set of
 // them, since the oldest moment's has every key, which would be slow to copy.
 data RunKeys { largest: Int, others: Set<Text> = Set() }
