@@ -1,5 +1,8 @@
 # Reviews
 
+Bugs 1 to 3 below have since been fixed. The owner has also had thinning spare the moments that it
+doesn't need, the refusal of a time reworded, and backups explained, and has kept the rest as it is.
+
 ## 2027-01-08, of 72caf0a
 
 ### Bugs

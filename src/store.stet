@@ -635,6 +635,17 @@ fn Store.make_room(
   claim if fails Full(full) { full.needed == space }
   claim if succeeds { free_just_enough(result, space - usable) }
 
+  // No moment goes that could have been kept, given the others that go.
+  claim if succeeds {
+    every retained in old @history.timeline.moments {
+      (old @history).has_no_room_for(
+        retained,
+        @history.timeline.numbers(),
+        usable + result.sum(gone => gone.total()) - space,
+      )
+    }
+  }
+
   // The file gets back just the bytes that are reported.
   claim if succeeds {
     @file.free_bytes() == (old @file).free_bytes() + result.sum(gone => gone.total())
