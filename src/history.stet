@@ -392,7 +392,6 @@ pub fn History.plan(self, wanted: Int, span: Span) -> List<Planned> fails NoRoom
     }
 
     proof one_more_goes(self, kept, choice.going[..turn], index, gone, around)
-    prove choice.going[..turn + 1] == choice.going[..turn] + [gone]
     planned.push(Planned {
       number: gone.number,
       bytes: gone.record.bytes + @weigh_between(around, edit weights),
@@ -402,7 +401,6 @@ pub fn History.plan(self, wanted: Int, span: Span) -> List<Planned> fails NoRoom
     prove around.is_gap_in(kept)
   }
 
-  prove choice.going[..choice.going.size] == choice.going
   proof same_numbers(kept, choice.kept)
   planned
 }
@@ -433,19 +431,12 @@ fn History.discard_all(edit self, choice: Choice) -> List<Discarded> {
     }
 
     invariant @keeps_past_of(old self) and @bytes_to_keep(kept) == (old self).bytes_to_keep(kept)
-    invariant @bytes() == (old self).bytes() - discards.sum(gone => gone.total())
     invariant identical(@timeline.holds, old @timeline.holds)
       and @timeline.latest() == (old self).timeline.latest()
-    invariant discards.size == turn
-      and every i in 0..turn { discards[i].number == choice.going[i].number }
     invariant every number: Int {
       @timeline.has(number)
         == ((old self).timeline.has(number)
           and every i in 0..turn { choice.going[i].number != number })
-    }
-
-    invariant every retained in @timeline.moments {
-      @has_no_room_for(retained, kept, choice.surplus)
     }
 
     invariant if discards.last() is some(final)

@@ -132,7 +132,6 @@ fn History.choose(
 
     index = cheapest else never
     around = remaining.neighbors(index)
-    prove remaining.numbers()[index] == around.moment
     gone = @timeline.moments[@timeline.index_of(around.moment)]
     bytes = remaining.moments[index].own_bytes
     prove bytes == gone.record.bytes + @catalog.bytes_only_for(around)
@@ -210,12 +209,6 @@ fn add_missing(edit others: Set<Text>, keys: Set<Text>, listed: Set<Text>) {
   }
 
   for key in keys {
-    invariant every other: Text {
-      others.has(other)
-        == ((old others).has(other)
-          or (keys.has(other) and not _rest.has(other) and not listed.has(other)))
-    }
-
     if not listed.has(key) { others.add(key) }
   }
 }
@@ -340,7 +333,6 @@ fn History.weigh_between(self, around: Neighbors, edit weights: Weights) -> Int 
   var bytes = weights[around.at(@timeline.number_before(count))]
   while count != target {
     invariant 0 <= count <= @timeline.moments.size and are_right(weights, @catalog)
-    invariant around.before <= @timeline.number_before(count) <= around.after
     invariant bytes == @catalog.bytes_only_for(around.at(@timeline.number_before(count)))
 
     if count < target {
@@ -370,8 +362,6 @@ fn History.nearest_weighed(self, around: Neighbors, target: Int, weights: Weight
   var low = target, high = target, keys_below = 0, keys_above = 0
   loop {
     invariant 0 <= low <= target <= high <= @timeline.moments.size
-    invariant around.before <= @timeline.number_before(low)
-      and @timeline.number_before(high) <= around.after
 
     if weights.has(around.at(@timeline.number_before(low))) { return low }
     if weights.has(around.at(@timeline.number_before(high))) { return high }

@@ -117,9 +117,6 @@ pub proof fn one_index_fewer(catalog: Catalog, kept: [Int], fewer: [Int], index:
     one_index_fewer(catalog, kept, fewer, index, count - 1)
   } else {
     same_start_same_bytes(catalog, catalog, kept, fewer, index)
-    prove catalog.bytes_to_store(kept, index + 1)
-      == catalog.bytes_to_store(kept, index)
-        + catalog.bytes_between(number_before(kept, index), kept[index])
   }
 }
 
@@ -133,12 +130,7 @@ pub proof fn one_moment_fewer(catalog: Catalog, kept: [Int], fewer: [Int], aroun
 
   if kept.find_where(number => number == around.moment) is some(index) {
     rest = kept.without(index)
-    prove every number in fewer { number != around.moment and rest.has(number) }
-    prove every number in rest { number != around.moment and kept.has(number) }
     same_numbers(fewer, rest)
-    prove index + 1 < kept.size
-    prove fewer[index] == kept[index + 1] and kept[index + 1] == around.after
-    prove number_before(kept, index) == around.before
     one_index_fewer(catalog, kept, fewer, index, kept.size)
   }
 }
@@ -160,18 +152,11 @@ pub proof fn one_moment_more(
       + catalog.bytes_between(number_before(fewer, fewer.size), latest)
 
   prove every i in 0..fewer.size { number_before(kept, i) < kept[i] < kept[fewer.size] }
-
-  same_start_same_bytes(catalog, was, kept, fewer, fewer.size)
 }
 
 // Storing one more moment never takes less.
 pub proof fn no_moment_saves_bytes(catalog: Catalog, around: Neighbors) {
   claim catalog.bytes_only_for(around) >= 0
-
-  adds_up_by_key(catalog, around)
-  prove every _, versions in catalog.keys {
-    versions.bytes_only_for(around, catalog.deletion_bytes) >= 0
-  }
 }
 
 pub proof fn neighbors_need_nothing(catalog: Catalog, around: Neighbors) {

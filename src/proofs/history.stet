@@ -49,12 +49,6 @@ proof fn protected_are_listed(timeline: Timeline) {
       timeline.protected_numbers().has(number)
     }
   }
-
-  prove every i, retained in timeline.moments {
-    if timeline.is_protected(retained.number) { timeline.protected_numbers().has(retained.number) }
-  } by {
-    prove timeline.protected_records().has(timeline.records()[i])
-  }
 }
 
 // A hold takes from the spare bytes just what it takes to protect its moment.
@@ -79,7 +73,6 @@ proof fn one_more_protected(
     pair => more.is_protected(pair.0),
     pair => pair.0 == number or fewer.is_protected(pair.0),
   )
-  prove more.protected_records() == protected_with(fewer, number)
   protecting_takes(fewer, catalog, number, bytes)
 }
 

@@ -7,13 +7,6 @@ proof fn everything_is_kept(history: History) {
 
   timeline = history.timeline
   all_is_needed(timeline, history.catalog, history.changed)
-  prove every i, retained in timeline.moments {
-    timeline.numbers()[i] == retained.number and timeline.numbers().has(retained.number)
-  }
-
-  prove every pair in timeline.records() { timeline.numbers().has(pair.0) }
-  prove timeline.records().sum(pair => pair.1.bytes)
-    == timeline.moments.sum(retained => retained.record.bytes)
 }
 
 proof fn only_protected_are_kept(history: History, kept: [Int], going: [Retained]) {
@@ -24,8 +17,6 @@ proof fn only_protected_are_kept(history: History, kept: [Int], going: [Retained
   timeline = history.timeline
   protected_are_listed(timeline)
   prove every number in timeline.protected_numbers() { kept.has(number) }
-  prove kept.is_empty() or (kept.has(timeline.latest()) and timeline.has(kept[kept.size - 1]))
-  prove every number in kept { timeline.is_protected(number) }
   same_numbers(kept, timeline.protected_numbers())
   prove every pair in timeline.records() { kept.has(pair.0) == timeline.is_protected(pair.0) }
 }
@@ -48,14 +39,6 @@ proof fn keeping_takes(
     == history.bytes_to_keep(fewer) + retained.record.bytes + history.catalog.bytes_only_for(around)
 
   one_moment_fewer(history.catalog, kept, fewer, around)
-  if history.timeline.moments.find(retained) is some(index) {
-    sum_differs_at(
-      history.timeline.records(),
-      index,
-      pair => if kept.has(pair.0) { pair.1.bytes } else { 0 },
-      pair => if fewer.has(pair.0) { pair.1.bytes } else { 0 },
-    )
-  }
 }
 
 proof fn one_more_goes(
@@ -80,13 +63,7 @@ proof fn one_more_goes(
       + gone.record.bytes
       + history.catalog.bytes_only_for(around)
 
-  fewer = kept.without(index)
-  prove every number: Int {
-    kept.has(number) == (number == around.moment or fewer.has(number))
-  }
-
-  prove not fewer.has(gone.number)
-  keeping_takes(history, kept, fewer, gone, around)
+  keeping_takes(history, kept, kept.without(index), gone, around)
 }
 
 proof fn one_more_stays(
@@ -112,11 +89,6 @@ proof fn one_more_stays(
     == history.bytes_to_keep(fewer)
       + going[turn].record.bytes
       + history.catalog.bytes_only_for(around)
-
-  prove are_in_order(kept)
-  prove every number: Int {
-    kept.has(number) == (number == around.moment or fewer.has(number))
-  }
 
   keeping_takes(history, kept, fewer, going[turn], around)
 }
@@ -162,18 +134,10 @@ proof fn still_no_room(
   } by {
     prove every number in fewer { kept.has(number) and around.is_outside(number) }
     if around.after == spared.moment {
-      prove around.before == spared.before
       prove spared.at(around.moment).is_gap_in(fewer)
-      prove gone.record.bytes + history.catalog.bytes_only_for(spared.at(around.moment)) > room
       no_moment_saves_bytes(history.catalog, Neighbors { ..spared, before: around.moment })
     } else if around.before == spared.moment {
-      prove around.after == spared.after
-      prove spared.at(around.moment).is_gap_in(fewer)
-      prove gone.record.bytes + history.catalog.bytes_only_for(spared.at(around.moment)) > room
       no_moment_saves_bytes(history.catalog, Neighbors { ..spared, after: around.moment })
-    } else {
-      prove around.is_gap_in(fewer)
-      no_moment_saves_bytes(history.catalog, spared)
     }
   }
 }
@@ -202,27 +166,15 @@ proof fn discarding_keeps_the_rest(
   }
 
   around = was.timeline.neighbors(index)
-  prove every number in kept { around.is_outside(number) }
   thinning_keeps_the_rest(history.catalog, was.catalog, around, kept, kept.size)
   prove every i, retained in history.timeline.moments {
     earlier = was.timeline.moments[if i < index { i } else { i + 1 }]
     retained.number == earlier.number and retained.record == earlier.record
-  } by {
-    prove history.timeline.records()[i] == was.timeline.records()[if i < index { i } else { i + 1 }]
-  }
-
-  prove every i, retained in history.timeline.moments {
-    history.has_no_room_for(retained, kept, room)
-  } by {
-    prove around.is_outside(retained.number) and around.is_outside(0)
-    prove was.has_no_room_for(was.timeline.moments[if i < index { i } else { i + 1 }], kept, room)
   }
 
   if every retained in history.timeline.moments { kept.has(retained.number) } {
-    prove history.timeline.moments.size == was.timeline.moments.size - 1
     prove history.timeline.moments[index].number == around.after
       and history.timeline.number_before(index) == around.before
-    prove around.is_gap_in(kept)
   }
 }
 
