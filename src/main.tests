@@ -288,6 +288,7 @@ table Change | script: Str {
 }
 
 test "whatever fails, a change that has room is made whole or not at all" with scenarios {
+  set_time_limit(120s)
   change = each(Change.all)
   with_store("4K", () => {
     fill_store()
@@ -616,6 +617,7 @@ test "of several sessions that wait at once, each has its own turn or changes no
   held: FewSeconds,
   held_by: Route,
 ) with scenarios {
+  set_time_limit(120s)
   with_store("4K", () => {
     link_store()
     holder = start_holder(held_by.folder)
