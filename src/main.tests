@@ -1570,3 +1570,97 @@ test "small moments are spared when a bulky one is enough without them" with sce
       )
   })
 }
+
+test "a store that's full of current data takes a deletion, and then owes the reserve"
+    with scenarios {
+  with_store("1K", () => {
+    _ = session(["clock 2026-01-05"] + batch(["put a 1", "put b {"x".repeat(500)}"]))
+    expect session([
+      "usage", "put c 1", "pin view", "open view", "clock 2026-01-06", "delete a", "usage",
+      "plan 0", "close view", "revert 1", "plan 0", "pin first at 1", "moments", "pin second",
+    ])
+      == answers(
+        [
+          "1024 bytes: 704 used, 0 free, 320 reserved",
+          "refused: this needs 128 bytes, and at most 0 can be made free",
+          "refused: this needs 64 bytes, and at most 0 can be made free",
+          "opened moment 1 as view",
+          "wrote moment 2",
+          "1024 bytes: 832 used, 0 free, 192 reserved",
+          "refused: this needs 0 bytes, and at most 0 can be made free",
+          "closed view",
+          "refused: this needs 128 bytes, and at most 0 can be made free",
+          "would discard moment 1, freeing 192 bytes",
+          "refused: this needs 64 bytes, and at most 0 can be made free",
+          "moment 1 at 2026-01-05T00:00:00.000Z, would free 192 bytes",
+          "moment 2 at 2026-01-06T00:00:00.000Z, latest",
+          "discarded moment 1, freeing 192 bytes",
+          "pinned moment 2 as second",
+        ],
+        1,
+      )
+  })
+}
+
+test "pins and snapshots share their names, which may include under" with scenarios {
+  with_store("1K", () => {
+    _ = session(["clock 2016-12-31T23:59:59.999999Z", "put a 1", "put a 2"])
+    expect session([
+      "pin under at 1",
+      "open view",
+      "pin under at 2",
+      "pin view",
+      "unpin view",
+      "close under",
+      "open under at 2016-12-30",
+      "diff 2 under",
+      "begin",
+      "put a 3",
+      "abort",
+      "get a",
+      "begin",
+      "put a 4",
+    ])
+      == CommandResult {
+        ..failure(2, "the script ends before its commit, so that batch wasn't written"),
+        stdout: lines([
+          "pinned moment 1 as under",
+          "opened moment 2 as view",
+          "refused: there's already a pin or a snapshot named under",
+          "refused: there's already a pin or a snapshot named view",
+          "refused: there's no pin named view",
+          "refused: there's no snapshot named under",
+          "refused: nothing had been written by then",
+          "- a = 2",
+          "+ a = 1",
+          "a = 2",
+        ]),
+      }
+
+    // The next session has the pin, which holds its space, but not the snapshot or the batch.
+    expect session([
+      "get a",
+      "get a at view",
+      "get a at 2016-12-31T23:59:60Z",
+      "clock 2017-01-02",
+      `put note $'two\nlines'`,
+      "put '' ''",
+      "scan",
+      "plan 1.1K",
+    ])
+      == answers(
+        [
+          "a = 2",
+          "refused: there's no pin or snapshot named view",
+          "a = 1",
+          "wrote moment 3",
+          "wrote moment 4",
+          "'' = ''",
+          "a = 2",
+          `note = $'two\nlines'`,
+          "refused: this needs 1126 bytes, and at most 256 can be made free",
+        ],
+        1,
+      )
+  })
+}
