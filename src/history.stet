@@ -22,9 +22,9 @@ pub type History {
 
   // What giving up every unprotected moment would free. A refusal has to count every key to learn
   // that, so it's remembered, and kept up to date for as long as that's cheap.
-  spare: Int? = none,
+  known_freeable: Int? = none,
 }
-  claim if @spare is some(bytes) {
+  claim if @known_freeable is some(bytes) {
     bytes == bytes_of(@timeline, @catalog) - protected_bytes_of(@timeline, @catalog)
   }
 
@@ -70,9 +70,9 @@ spec fn protected_bytes_of(timeline: Timeline, catalog: Catalog) -> Int {
 }
 
 // What giving up every unprotected moment would free.
-pub spec fn History.spare_bytes(self) -> Int { @bytes() - @protected_bytes() }
+pub spec fn History.freeable_bytes(self) -> Int { @bytes() - @protected_bytes() }
 
-// True if nothing differs but whether the spare bytes have been counted.
+// True if nothing differs but whether the freeable bytes have been counted.
 pub spec fn History.is_same_as(self, other: History) -> Bool {
   identical(@timeline, other.timeline)
     and identical(@catalog, other.catalog)
@@ -185,10 +185,10 @@ pub fn History.add(
   weigh(edit @timeline, @catalog, @changed, @timeline.moments.size - 2)
 
   // The moment that was the latest may have lost its protection.
-  if @spare.take() is some(spare) and previous > 0 {
+  if @known_freeable.take() is some(freeable) and previous > 0 {
     if bytes_to_protect(@timeline, @catalog, @changed, previous) is some(bytes) {
       proof one_moment_later(@timeline, @catalog, @changed, old self, bytes)
-      @spare = spare + bytes
+      @known_freeable = freeable + bytes
     }
   }
 }
@@ -198,16 +198,16 @@ pub fn History.hold(edit self, name: Str, hold: Hold) {
   claim if succeeds { @timeline.holds.get(name) == hold }
 
   _ = @timeline.find(hold.moment)
-  bytes = if @spare is none {
+  bytes = if @known_freeable is none {
     none
   } else {
     bytes_to_protect(@timeline, @catalog, @changed, hold.moment)
   }
 
   @timeline.hold(name, hold)
-  if @spare.take() is some(spare) and bytes is some(taken) {
+  if @known_freeable.take() is some(freeable) and bytes is some(taken) {
     proof one_more_protected(@timeline, old @timeline, @catalog, hold.moment, taken)
-    @spare = spare - taken
+    @known_freeable = freeable - taken
   }
 }
 
@@ -216,9 +216,9 @@ pub fn History.release(edit self, name: Str) {
 
   moment = @timeline.holds.get(name)?.moment else return
   @timeline.release(name)
-  if @spare.take() is some(spare)
+  if @known_freeable.take() is some(freeable)
       and bytes_to_protect(@timeline, @catalog, @changed, moment) is some(bytes) {
     proof one_more_protected(old @timeline, @timeline, @catalog, moment, bytes)
-    @spare = spare + bytes
+    @known_freeable = freeable + bytes
   }
 }

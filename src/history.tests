@@ -177,11 +177,11 @@ test "making room gives up the cheapest moments, or none if it can't succeed" (
 }
 
 fn expect_to_free(edit history: History, edit model: Model, wanted: Int, held: [Int], span: Span) {
-  available = bytes_to_store(model.copies)
+  freeable = bytes_to_store(model.copies)
     - bytes_to_store(model.copies.filter(each_copy => held.has(each_copy.number)))
-  if available < wanted {
-    expect history.plan(wanted, span) fails NoRoom { wanted, available }
-    expect history.free(wanted, span) fails NoRoom { wanted, available }
+  if freeable < wanted {
+    expect history.plan(wanted, span) fails NoRoom { wanted, freeable }
+    expect history.free(wanted, span) fails NoRoom { wanted, freeable }
     return
   }
 

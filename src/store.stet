@@ -274,11 +274,11 @@ pub fn Store.write(edit self, changes: Changes, now: Moment) -> Outcome {
   // It's refused only if it wouldn't fit with every unprotected moment gone, and deletions may use
   // the reserve too.
   claim if fails Full(full) {
-    full.needed > (old self).room() + (old @history).spare_bytes()
+    full.needed > (old self).room() + (old @history).freeable_bytes()
   }
 
   claim if fails Full(full) and every _, value in changes { value is none } {
-    full.needed > (old @file).free_bytes() + (old @history).spare_bytes()
+    full.needed > (old @file).free_bytes() + (old @history).freeable_bytes()
   }
 
   // A write that gives any key a new value leaves the reserve whole.
@@ -631,7 +631,7 @@ fn Store.make_room(
 
   spec space = record_file.space_for_all(old @file.layout, records)
   spec usable = if may_use_reserve { (old @file).free_bytes() } else { (old self).room() }
-  claim (fails Full(_)) == (space > usable + max((old @history).spare_bytes(), 0))
+  claim (fails Full(_)) == (space > usable + max((old @history).freeable_bytes(), 0))
   claim if fails Full(full) { full.needed == space }
   claim if succeeds { free_just_enough(result, space - usable) }
 
@@ -669,12 +669,12 @@ fn Store.make_room(
 
 // `free` is negative while a deletion has borrowed from the reserve.
 fn refusal(needed: Int, free: Int, no_room: NoRoom) -> Full {
-  Full { needed, possible: max(free + no_room.available, 0) }
+  Full { needed, possible: max(free + no_room.freeable, 0) }
 }
 
 // Returns what a write that needs this many bytes would give up, and changes nothing.
 pub fn Store.plan(self, needed: Size, now: Moment) -> List<Planned> {
-  claim fails == (needed > @room() + max(@history.spare_bytes(), 0))
+  claim fails == (needed > @room() + max(@history.freeable_bytes(), 0))
   claim if succeeds { history.are_just_enough(result, needed - @room()) }
 
   free = @file.free_bytes() - @reserve()

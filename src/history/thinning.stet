@@ -16,8 +16,8 @@ pub fn Discarded.bytes(self) -> Int {
 // A moment that would be given up, and what it would free at that point.
 pub data Planned { number: Int, bytes: Int }
 
-// Giving up every unprotected moment would free only `available` bytes of the `wanted`.
-pub data NoRoom { wanted: Int, available: Int }
+// Giving up every unprotected moment would free only `freeable` bytes of the `wanted`.
+pub data NoRoom { wanted: Int, freeable: Int }
 
 // True if these steps free `wanted` bytes, and wouldn't without the last of them.
 pub spec fn are_just_enough(planned: [Planned], wanted: Int) -> Bool {
@@ -68,8 +68,8 @@ pub fn History.free(edit self, wanted: Int, span: Span) -> List<Discarded> fails
 
   // It's refused only if giving up every unprotected moment wouldn't do, and says what that would
   // free.
-  claim fails == (wanted > 0 and wanted > (old self).spare_bytes())
-  claim if fails NoRoom(no_room) { no_room.available == @spare_bytes() }
+  claim fails == (wanted > 0 and wanted > (old self).freeable_bytes())
+  claim if fails NoRoom(no_room) { no_room.freeable == @freeable_bytes() }
 
   // The bytes that it reports are the bytes that are gone, and it stops as soon as they're enough.
   claim if succeeds {
@@ -100,7 +100,7 @@ pub fn History.free(edit self, wanted: Int, span: Span) -> List<Discarded> fails
   if wanted <= 0 { return [] }
   var weights = Weights()
   choice = @decide(wanted, span, edit weights) catch no_room {
-    @spare = no_room.available
+    @known_freeable = no_room.freeable
     fail no_room
   }
 
@@ -109,7 +109,7 @@ pub fn History.free(edit self, wanted: Int, span: Span) -> List<Discarded> fails
 
 // Returns what `free` would give up, and changes nothing.
 pub fn History.plan(self, wanted: Int, span: Span) -> List<Planned> fails NoRoom {
-  claim fails == (wanted > 0 and wanted > @spare_bytes())
+  claim fails == (wanted > 0 and wanted > @freeable_bytes())
   claim if succeeds { are_just_enough(result, wanted) }
 
   if wanted <= 0 { return [] }
@@ -184,19 +184,19 @@ spec fn History.frees(self, choice: Choice, wanted: Int) -> Bool {
 fn History.decide(self, wanted: Int, span: Span, edit weights: Weights) -> Choice fails NoRoom {
   proved require wanted > 0, are_right(weights, @catalog)
 
-  claim fails == (wanted > @spare_bytes())
-  claim if fails NoRoom(no_room) { no_room.available == @spare_bytes() }
+  claim fails == (wanted > @freeable_bytes())
+  claim if fails NoRoom(no_room) { no_room.freeable == @freeable_bytes() }
   claim if succeeds { @frees(result, wanted) and are_right(weights, @catalog) }
   claim if succeeds {
     every gone in result.going { @has_no_room_for(gone, result.kept, result.surplus) }
   }
 
-  if @spare is some(available) and available < wanted { fail NoRoom { wanted, available } }
+  if @known_freeable is some(freeable) and freeable < wanted { fail NoRoom { wanted, freeable } }
 
   protected = @timeline.protected()
-  if @spare is none {
-    available = @freeable_bytes(protected, enough: wanted)
-    if available < wanted { fail NoRoom { wanted, available } }
+  if @known_freeable is none {
+    freeable = @count_freeable(protected, enough: wanted)
+    if freeable < wanted { fail NoRoom { wanted, freeable } }
   }
 
   chosen = @choose(wanted, protected, span, edit weights)
@@ -205,16 +205,16 @@ fn History.decide(self, wanted: Int, span: Span, edit weights: Weights) -> Choic
 
 // Returns how many bytes giving up every unprotected moment would free. It stops counting once it
 // has reached `enough`, which is usually long before it has seen every key.
-fn History.freeable_bytes(self, protected: Set<Int>, enough: Int) -> Int {
+fn History.count_freeable(self, protected: Set<Int>, enough: Int) -> Int {
   proved require every number: Int { protected.has(number) == @timeline.is_protected(number) }
 
-  claim result == @spare_bytes() or enough <= result <= @spare_bytes()
+  claim result == @freeable_bytes() or enough <= result <= @freeable_bytes()
 
   spec numbers = @timeline.protected_numbers()
   proof catalog.no_more_than_stored(@catalog, numbers)
   spec of_moments =
     @timeline.records().sum(pair => if @timeline.is_protected(pair.0) { 0 } else { pair.1.bytes })
-  prove @spare_bytes()
+  prove @freeable_bytes()
     == of_moments + @catalog.bytes() - @catalog.bytes_to_store(numbers, numbers.size)
   var bytes = 0, kept = List<Int>()
   for index, retained in @timeline.moments {
@@ -245,7 +245,7 @@ fn History.choose(
   span: Span,
   edit weights: Weights,
 ) -> Choice {
-  proved require 0 < wanted <= @spare_bytes(), are_right(weights, @catalog)
+  proved require 0 < wanted <= @freeable_bytes(), are_right(weights, @catalog)
   proved require every number: Int { protected.has(number) == @timeline.is_protected(number) }
 
   claim @frees(result, wanted) and are_right(weights, @catalog)
@@ -456,7 +456,7 @@ fn History.discard(edit self, index: Int) -> Discarded {
     @timeline.has(number) == ((old self).timeline.has(number) and number != result.number)
   }
 
-  @spare = @spare.map(spare => spare - @timeline.moments[index].own_bytes)
+  @known_freeable = @known_freeable.map(freeable => freeable - @timeline.moments[index].own_bytes)
   around = @timeline.neighbors(index)
   var records: List<Place> = [@timeline.remove(index).record]
 

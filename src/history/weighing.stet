@@ -231,7 +231,7 @@ fn History.weight_gained_at(self, index: Int, around: Neighbors) -> Int {
   @catalog.own_bytes_of(later, keys) - @catalog.own_bytes_of(earlier, keys)
 }
 
-// True if protecting this moment too would take that many of the spare bytes.
+// True if protecting this moment too would take that many of the freeable bytes.
 spec fn takes_to_protect(timeline: Timeline, catalog: Catalog, number: Int, bytes: Int) -> Bool {
   if timeline.is_protected(number) { return bytes == 0 }
   any retained in timeline.moments {

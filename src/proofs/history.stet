@@ -51,7 +51,7 @@ proof fn protected_are_listed(timeline: Timeline) {
   }
 }
 
-// A hold takes from the spare bytes just what it takes to protect its moment.
+// A hold takes from the freeable bytes just what it takes to protect its moment.
 proof fn one_more_protected(
   more: Timeline,
   fewer: Timeline,
@@ -137,8 +137,8 @@ proof fn protecting_takes(timeline: Timeline, catalog: Catalog, number: Int, byt
   }
 }
 
-// A new moment's own records are all protected, so it only adds to the spare bytes what it takes to
-// protect the one before it.
+// A new moment's own records are all protected, so it only adds to the freeable bytes what it takes
+// to protect the one before it.
 proof fn one_moment_later(
   timeline: Timeline,
   catalog: Catalog,
@@ -161,7 +161,7 @@ proof fn one_moment_later(
   require takes_to_protect(timeline, catalog, previous, bytes)
 
   claim bytes_of(timeline, catalog) - protected_bytes_of(timeline, catalog)
-    == was.spare_bytes() + bytes
+    == was.freeable_bytes() + bytes
 
   latest = timeline.latest()
   added = timeline.records()[count]
