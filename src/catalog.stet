@@ -194,9 +194,9 @@ fn Catalog.add(edit self, key: Str, since: Int, entry: Entry) {
   @keys.get_or_insert(key, Versions.new()).add(since, entry)
 }
 
-// Returns how many bytes only `around.moment` needs. `candidates` has each key that changed both at
-// that moment and at the next.
-pub fn Catalog.own_bytes(self, around: Neighbors, candidates: Set<Text>) -> Int {
+// Returns how many bytes of versions only `around.moment` needs. `candidates` has each key that
+// changed both at that moment and at the next.
+pub fn Catalog.own_version_bytes(self, around: Neighbors, candidates: Set<Text>) -> Int {
   proved require around.is_ordered()
   proved require every key: Text {
     candidates.has(key)
@@ -207,7 +207,7 @@ pub fn Catalog.own_bytes(self, around: Neighbors, candidates: Set<Text>) -> Int 
   claim result == @bytes_only_for(around)
 
   proof adds_up_by_key(self, around)
-  @own_bytes_of(around, candidates)
+  @own_version_bytes_of(around, candidates)
 }
 
 // The part of `bytes_only_for` that's in these keys.
@@ -220,7 +220,7 @@ pub spec fn Catalog.share_of(self, around: Neighbors, keys: Set<Text>) -> Int {
 }
 
 // Returns how many bytes of these keys only `around.moment` needs.
-pub fn Catalog.own_bytes_of(self, around: Neighbors, keys: Set<Text>) -> Int {
+pub fn Catalog.own_version_bytes_of(self, around: Neighbors, keys: Set<Text>) -> Int {
   proved require around.is_ordered()
 
   claim result == @share_of(around, keys)
@@ -234,7 +234,7 @@ pub fn Catalog.own_bytes_of(self, around: Neighbors, keys: Set<Text>) -> Int {
         0
       })
 
-    bytes += @keys[key].own_bytes(around)
+    bytes += @keys[key].own_version_bytes(around)
   }
 
   bytes

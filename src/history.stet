@@ -182,11 +182,11 @@ pub fn History.add(
   @catalog.add_all(number, entries)
   @changed[number] = Set.of(entries.keys())
   @timeline.add(Retained { number, time, record, own_bytes: record.bytes })
-  weigh(edit @timeline, @catalog, @changed, @timeline.moments.size - 2)
+  reweigh(edit @timeline, @catalog, @changed, @timeline.moments.size - 2)
 
   // The moment that was the latest may have lost its protection.
   if @known_freeable.take() is some(freeable) and previous > 0 {
-    if bytes_to_protect(@timeline, @catalog, @changed, previous) is some(bytes) {
+    if weight_among_protected(@timeline, @catalog, @changed, previous) is some(bytes) {
       proof one_moment_later(@timeline, @catalog, @changed, old self, bytes)
       @known_freeable = freeable + bytes
     }
@@ -201,7 +201,7 @@ pub fn History.hold(edit self, name: Str, hold: Hold) {
   bytes = if @known_freeable is none {
     none
   } else {
-    bytes_to_protect(@timeline, @catalog, @changed, hold.moment)
+    weight_among_protected(@timeline, @catalog, @changed, hold.moment)
   }
 
   @timeline.hold(name, hold)
@@ -217,7 +217,7 @@ pub fn History.release(edit self, name: Str) {
   moment = @timeline.holds.get(name)?.moment else return
   @timeline.release(name)
   if @known_freeable.take() is some(freeable)
-      and bytes_to_protect(@timeline, @catalog, @changed, moment) is some(bytes) {
+      and weight_among_protected(@timeline, @catalog, @changed, moment) is some(bytes) {
     proof one_more_protected(old @timeline, @timeline, @catalog, moment, bytes)
     @known_freeable = freeable + bytes
   }

@@ -7,7 +7,8 @@ import ./versions { Neighbors, are_in_order }
 // Moments are numbered from 1 in the order that they're written, and a number is never used again.
 pub type Number = Int where it >= 1
 
-// A retained moment. `own_bytes` is what giving it up would free, once there's a later one.
+// A retained moment. `own_bytes` is what giving it up would free, once there's a later one: its
+// `record`, and the versions that only it needs.
 pub data Retained { number: Number, time: Moment, record: Place, own_bytes: Int }
 
 // A pin is saved in a record, while a snapshot ends with its session.

@@ -136,7 +136,7 @@ fn Versions.needed_only_by(self, around: Neighbors) -> (Int, Int) {
 
 // Returns how many bytes only `around.moment` needs, if no other moment between the neighbors
 // stays.
-pub fn Versions.own_bytes(self, around: Neighbors) -> Int {
+pub fn Versions.own_version_bytes(self, around: Neighbors) -> Int {
   claim every size: Size {
     if around.is_ordered() and @deletions_take(size) { result == @bytes_only_for(around, size) }
   }

@@ -18,7 +18,7 @@ fn written(letters: Str) -> Versions {
 fn released(letters: Str, moment: Int) -> List<Int> {
   var versions = written(letters)
   around = Neighbors { before: moment - 1, moment, after: moment + 1 }
-  promised = versions.own_bytes(around)
+  promised = versions.own_version_bytes(around)
   sizes = versions.discard(around).map(place => Int(place.bytes))
   expect sizes.sum() == promised
   sizes

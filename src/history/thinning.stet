@@ -98,8 +98,8 @@ pub fn History.free(edit self, wanted: Int, span: Span) -> List<Discarded> fails
   claim if fails or wanted <= 0 { @is_same_as(old self) }
 
   if wanted <= 0 { return [] }
-  var weights = Weights()
-  choice = @decide(wanted, span, edit weights) catch no_room {
+  var counted = VersionBytes()
+  choice = @decide(wanted, span, edit counted) catch no_room {
     @known_freeable = no_room.freeable
     fail no_room
   }
@@ -113,12 +113,12 @@ pub fn History.plan(self, wanted: Int, span: Span) -> List<Planned> fails NoRoom
   claim if succeeds { are_just_enough(result, wanted) }
 
   if wanted <= 0 { return [] }
-  var weights = Weights()
-  choice = @decide(wanted, span, edit weights)
+  var counted = VersionBytes()
+  choice = @decide(wanted, span, edit counted)
   var kept = @timeline.number_list(), planned = List<Planned>()
   proof everything_is_kept(self)
   for turn, gone in choice.going {
-    invariant @is_split_into(kept, choice.going[..turn]) and are_right(weights, @catalog)
+    invariant @is_split_into(kept, choice.going[..turn]) and are_counted_right(counted, @catalog)
     invariant planned.size == turn
       and planned.sum(step => step.bytes) == @bytes() - @bytes_to_keep(kept)
     invariant if turn > 0 and @has_no_room_for(choice.going[turn - 1], kept, choice.surplus) {
@@ -138,7 +138,7 @@ pub fn History.plan(self, wanted: Int, span: Span) -> List<Planned> fails NoRoom
     proof one_more_goes(self, kept, choice.going[..turn], index, gone, around)
     planned.push(Planned {
       number: gone.number,
-      bytes: gone.record.bytes + @weigh_between(around, edit weights),
+      bytes: @weight_among_kept(gone, around, edit counted),
     })
 
     _ = kept.remove(index)
@@ -181,12 +181,16 @@ spec fn History.frees(self, choice: Choice, wanted: Int) -> Bool {
 }
 
 // Returns which moments have to go, to free `wanted` bytes.
-fn History.decide(self, wanted: Int, span: Span, edit weights: Weights) -> Choice fails NoRoom {
-  proved require wanted > 0, are_right(weights, @catalog)
+fn History.decide(self, wanted: Int, span: Span, edit counted: VersionBytes) -> Choice
+    fails NoRoom {
+  proved require wanted > 0, are_counted_right(counted, @catalog)
 
   claim fails == (wanted > @freeable_bytes())
   claim if fails NoRoom(no_room) { no_room.freeable == @freeable_bytes() }
-  claim if succeeds { @frees(result, wanted) and are_right(weights, @catalog) }
+  claim if succeeds {
+    @frees(result, wanted) and are_counted_right(counted, @catalog)
+  }
+
   claim if succeeds {
     every gone in result.going { @has_no_room_for(gone, result.kept, result.surplus) }
   }
@@ -199,8 +203,8 @@ fn History.decide(self, wanted: Int, span: Span, edit weights: Weights) -> Choic
     if freeable < wanted { fail NoRoom { wanted, freeable } }
   }
 
-  chosen = @choose(wanted, protected, span, edit weights)
-  @spare_unneeded(chosen, edit weights)
+  chosen = @choose(wanted, protected, span, edit counted)
+  @spare_unneeded(chosen, edit counted)
 }
 
 // Returns how many bytes giving up every unprotected moment would free. It stops counting once it
@@ -243,12 +247,12 @@ fn History.choose(
   wanted: Int,
   protected: Set<Int>,
   span: Span,
-  edit weights: Weights,
+  edit counted: VersionBytes,
 ) -> Choice {
-  proved require 0 < wanted <= @freeable_bytes(), are_right(weights, @catalog)
+  proved require 0 < wanted <= @freeable_bytes(), are_counted_right(counted, @catalog)
   proved require every number: Int { protected.has(number) == @timeline.is_protected(number) }
 
-  claim @frees(result, wanted) and are_right(weights, @catalog)
+  claim @frees(result, wanted) and are_counted_right(counted, @catalog)
 
   // The trial is the timeline without the chosen moments. Most writes need only one, and so no
   // trial.
@@ -258,7 +262,7 @@ fn History.choose(
   loop {
     spec left = if going.is_empty() { @timeline } else { trial }
 
-    invariant freed < wanted and trial.holds.is_empty() and are_right(weights, @catalog)
+    invariant freed < wanted and trial.holds.is_empty() and are_counted_right(counted, @catalog)
     invariant @is_split_into(left.numbers(), going)
     invariant freed == @bytes() - @bytes_to_keep(left.numbers())
     invariant @is_tried_by(left, runs)
@@ -278,7 +282,7 @@ fn History.choose(
     bytes = remaining.moments[index].own_bytes
     prove bytes == gone.record.bytes + @catalog.bytes_only_for(around)
     proof one_more_goes(self, remaining.numbers(), going, index, gone, around)
-    weights[around] = bytes - gone.record.bytes
+    counted[around] = bytes - gone.record.bytes
     going.push(gone)
     freed += bytes
     if freed >= wanted {
@@ -310,16 +314,16 @@ fn History.leave_out(self, edit trial: Timeline, edit runs: Runs, index: Int) {
     i == index - 1 or i == index or is_weighed(trial, @catalog, i)
   }
 
-  @weigh_in_trial(edit trial, runs, index - 1)
-  @weigh_in_trial(edit trial, runs, index)
+  @reweigh_in_trial(edit trial, runs, index - 1)
+  @reweigh_in_trial(edit trial, runs, index)
 }
 
 // Goes from the last moment that was chosen to the first, and keeps each that the rest can do
 // without.
-fn History.spare_unneeded(self, choice: Choice, edit weights: Weights) -> Choice {
+fn History.spare_unneeded(self, choice: Choice, edit counted: VersionBytes) -> Choice {
   proved require @is_split_into(choice.kept, choice.going),
     choice.surplus >= 0,
-    are_right(weights, @catalog)
+    are_counted_right(counted, @catalog)
 
   spec allowed = @bytes_to_keep(choice.kept) + choice.surplus
   claim @frees(result, @bytes() - allowed)
@@ -327,7 +331,7 @@ fn History.spare_unneeded(self, choice: Choice, edit weights: Weights) -> Choice
 
   var kept = choice.kept, going = choice.going, surplus = choice.surplus
   for turn in reverse 0..going.size {
-    invariant turn <= going.size and surplus >= 0 and are_right(weights, @catalog)
+    invariant turn <= going.size and surplus >= 0 and are_counted_right(counted, @catalog)
     invariant @is_split_into(kept, going)
     invariant @bytes_to_keep(kept) + surplus == allowed
     invariant every i in turn..going.size { @has_no_room_for(going[i], kept, surplus) }
@@ -343,7 +347,7 @@ fn History.spare_unneeded(self, choice: Choice, edit weights: Weights) -> Choice
       continue
     }
 
-    bytes = chosen.record.bytes + @weigh_between(around, edit weights)
+    bytes = @weight_among_kept(chosen, around, edit counted)
     if bytes <= surplus {
       spec fewer = kept
       kept.insert(index, chosen.number)
@@ -495,7 +499,7 @@ fn History.discard(edit self, index: Int) -> Discarded {
   @changed[around.after] = larger
   proof merged_changes_are_listed(@changed, @timeline, @catalog, old self, index)
   proof others_stay_weighed(@timeline, @catalog, old self, index)
-  weigh(edit @timeline, @catalog, @changed, index - 1)
-  weigh(edit @timeline, @catalog, @changed, index)
+  reweigh(edit @timeline, @catalog, @changed, index - 1)
+  reweigh(edit @timeline, @catalog, @changed, index)
   Discarded { number: around.moment, records }
 }

@@ -1,4 +1,15 @@
-// Works out what a moment weighs, which is what giving it up would free.
+// A moment's weight is what giving it up would free: its own record, and the versions that only it
+// needs. A name with `version_bytes` in it leaves out the record.
+//
+// The weight depends on which other moments stay, so choose a function by the neighbors you mean:
+// - The retained ones: `reweigh`. It updates the `own_bytes` that `moments` shows, and is due
+//   whenever a moment gains or loses a neighbor.
+// - Those left in a trial: `reweigh_in_trial`. It does the same while moments are being chosen,
+//   when gaps only widen, and the chosen moments' versions are still in the catalog.
+// - Those that a choice keeps: `weight_among_kept`. It takes any neighbors, so it suits sparing and
+//   planning, but may have to visit each moment between them.
+// - The protected ones: `weight_among_protected`. That's how much protecting the moment changes the
+//   freeable bytes. It only answers when that's cheap.
 part of history
 
 spec fn is_weighed(timeline: Timeline, catalog: Catalog, index: Int) -> Bool {
@@ -8,8 +19,8 @@ spec fn is_weighed(timeline: Timeline, catalog: Catalog, index: Int) -> Bool {
   retained.own_bytes == retained.record.bytes + catalog.bytes_only_for(timeline.neighbors(index))
 }
 
-// Works out again what only the moment at this index needs, if it's one that has a successor.
-fn weigh(edit timeline: Timeline, catalog: Catalog, changed: Changed, index: Int) {
+// Updates the weight of the moment at this index, if it's one that has a successor.
+fn reweigh(edit timeline: Timeline, catalog: Catalog, changed: Changed, index: Int) {
   proved require lists_every_version(changed, timeline, catalog)
 
   claim identical(timeline.holds, old timeline.holds)
@@ -34,7 +45,7 @@ fn weigh(edit timeline: Timeline, catalog: Catalog, changed: Changed, index: Int
   around = timeline.neighbors(index)
   own = changed[around.moment]
   next = changed[around.after]
-  bytes = catalog.own_bytes(around, if own.size < next.size { own } else { next })
+  bytes = catalog.own_version_bytes(around, if own.size < next.size { own } else { next })
   timeline.set_own_bytes(index, timeline.moments[index].record.bytes + bytes)
 }
 
@@ -110,8 +121,8 @@ fn add_missing(edit others: Set<Text>, keys: Set<Text>, listed: Set<Text>) {
   }
 }
 
-// Like `weigh`, for a trial whose chosen moments still have their versions in the catalog.
-fn History.weigh_in_trial(self, edit trial: Timeline, runs: Runs, index: Int) {
+// Like `reweigh`, for a trial whose chosen moments still have their versions in the catalog.
+fn History.reweigh_in_trial(self, edit trial: Timeline, runs: Runs, index: Int) {
   proved require @is_tried_by(trial, runs)
 
   claim @is_tried_by(trial, runs) and identical(trial.holds, old trial.holds)
@@ -122,11 +133,11 @@ fn History.weigh_in_trial(self, edit trial: Timeline, runs: Runs, index: Int) {
 
   if index < 0 or index >= trial.moments.size - 1 { return }
 
-  bytes = @own_bytes_by_runs(runs, trial.neighbors(index))
+  bytes = @version_bytes_by_runs(runs, trial.neighbors(index))
   trial.set_own_bytes(index, trial.moments[index].record.bytes + bytes)
 }
 
-fn History.own_bytes_by_runs(self, runs: Runs, around: Neighbors) -> Int {
+fn History.version_bytes_by_runs(self, runs: Runs, around: Neighbors) -> Int {
   proved require around.is_ordered()
   proved require @knows_keys(runs, around.before, around.moment),
     @knows_keys(runs, around.moment, around.after)
@@ -138,60 +149,68 @@ fn History.own_bytes_by_runs(self, runs: Runs, around: Neighbors) -> Int {
   next = runs.get(around.after) else next_alone
   run = if @size_of(own) < @size_of(next) { own } else { next }
   proof two_sets_add_up(@catalog, around, @changed[run.largest], run.others)
-  @catalog.own_bytes_of(around, @changed[run.largest]) + @catalog.own_bytes_of(around, run.others)
+  @catalog.own_version_bytes_of(around, @changed[run.largest])
+    + @catalog.own_version_bytes_of(around, run.others)
 }
 
 // How many bytes of versions only a moment needs, for each pair of neighbors that it's been tried
 // with.
-type Weights = Map<Neighbors, Int>
+type VersionBytes = Map<Neighbors, Int>
 
-spec fn are_right(weights: Weights, catalog: Catalog) -> Bool {
-  every around, bytes in weights { bytes == catalog.bytes_only_for(around) }
+spec fn are_counted_right(counted: VersionBytes, catalog: Catalog) -> Bool {
+  every around, bytes in counted { bytes == catalog.bytes_only_for(around) }
 }
 
-// Returns how many bytes of versions only `around.moment` would need, if every other moment between
-// the neighbors were gone. To count them afresh for each moment of a wide gap would take the square
-// of its width, so this steps from a moment whose weight is known, on the side that has fewer keys.
-fn History.weigh_between(self, around: Neighbors, edit weights: Weights) -> Int {
-  proved require around.before < around.moment < around.after, are_right(weights, @catalog)
+// Returns what a moment would weigh if every other moment between these neighbors were gone. To
+// count its versions afresh for each moment of a wide gap would take the square of the width, so
+// this steps from a moment that has been counted, on the side that has fewer keys.
+fn History.weight_among_kept(
+  self,
+  retained: Retained,
+  around: Neighbors,
+  edit counted: VersionBytes,
+) -> Int {
+  proved require around.moment == retained.number
+  proved require around.before < around.moment < around.after, are_counted_right(counted, @catalog)
   proved require around.before == 0 or @timeline.has(around.before)
   proved require @timeline.has(around.moment), @timeline.has(around.after)
 
-  claim result == @catalog.bytes_only_for(around) and are_right(weights, @catalog)
+  claim result == retained.record.bytes + @catalog.bytes_only_for(around)
+    and are_counted_right(counted, @catalog)
 
   // A neighbor needs nothing beyond what's kept for it anyway.
   proof neighbors_need_nothing(@catalog, around)
-  weights[around.at(around.before)] = 0
-  weights[around.at(around.after)] = 0
+  counted[around.at(around.before)] = 0
+  counted[around.at(around.after)] = 0
 
   // These count the moments up to and including the one that they stand for.
   target = @timeline.index_of(around.moment) + 1
-  var count = @nearest_weighed(around, target, weights)
-  var bytes = weights[around.at(@timeline.number_before(count))]
+  var count = @nearest_counted(around, target, counted)
+  var bytes = counted[around.at(@timeline.number_before(count))]
   while count != target {
-    invariant 0 <= count <= @timeline.moments.size and are_right(weights, @catalog)
+    invariant 0 <= count <= @timeline.moments.size and are_counted_right(counted, @catalog)
     invariant bytes == @catalog.bytes_only_for(around.at(@timeline.number_before(count)))
 
     if count < target {
-      bytes += @weight_gained_at(count, around)
+      bytes += @version_bytes_gained_at(count, around)
       count += 1
     } else {
       count -= 1
-      bytes -= @weight_gained_at(count, around)
+      bytes -= @version_bytes_gained_at(count, around)
     }
 
-    weights[around.at(@timeline.number_before(count))] = bytes
+    counted[around.at(@timeline.number_before(count))] = bytes
   }
 
-  bytes
+  retained.record.bytes + bytes
 }
 
-// Looks outward from `target` for the known weight that has the fewest changes on the way.
-fn History.nearest_weighed(self, around: Neighbors, target: Int, weights: Weights) -> Int {
+// Looks outward from `target` for the counted moment that has the fewest changes on the way.
+fn History.nearest_counted(self, around: Neighbors, target: Int, counted: VersionBytes) -> Int {
   proved require 0 <= target <= @timeline.moments.size
   proved require around.before <= @timeline.number_before(target) <= around.after
   proved require around.before == 0 or @timeline.has(around.before), @timeline.has(around.after)
-  proved require weights.has(around.at(around.before)), weights.has(around.at(around.after))
+  proved require counted.has(around.at(around.before)), counted.has(around.at(around.after))
 
   claim 0 <= result <= @timeline.moments.size
     and around.before <= @timeline.number_before(result) <= around.after
@@ -200,8 +219,8 @@ fn History.nearest_weighed(self, around: Neighbors, target: Int, weights: Weight
   loop {
     invariant 0 <= low <= target <= high <= @timeline.moments.size
 
-    if weights.has(around.at(@timeline.number_before(low))) { return low }
-    if weights.has(around.at(@timeline.number_before(high))) { return high }
+    if counted.has(around.at(@timeline.number_before(low))) { return low }
+    if counted.has(around.at(@timeline.number_before(high))) { return high }
 
     below = keys_below + 1 + @changed[@timeline.moments[low - 1].number].size
     above = keys_above + 1 + @changed[@timeline.moments[high].number].size
@@ -213,9 +232,9 @@ fn History.nearest_weighed(self, around: Neighbors, target: Int, weights: Weight
   }
 }
 
-// Returns how much more the moment at this index weighs between the neighbors than the one before
-// it.
-fn History.weight_gained_at(self, index: Int, around: Neighbors) -> Int {
+// Returns how many more bytes of versions the moment at this index needs between the neighbors than
+// the one before it.
+fn History.version_bytes_gained_at(self, index: Int, around: Neighbors) -> Int {
   proved require 0 <= index < @timeline.moments.size
   proved require around.before <= @timeline.number_before(index),
     @timeline.moments[index].number <= around.after
@@ -228,7 +247,7 @@ fn History.weight_gained_at(self, index: Int, around: Neighbors) -> Int {
     (around.at(@timeline.number_before(index)), around.at(@timeline.moments[index].number))
   keys = @changed[later.moment]
   proof only_changed_keys_differ(@catalog, earlier, later, keys)
-  @catalog.own_bytes_of(later, keys) - @catalog.own_bytes_of(earlier, keys)
+  @catalog.own_version_bytes_of(later, keys) - @catalog.own_version_bytes_of(earlier, keys)
 }
 
 // True if protecting this moment too would take that many of the freeable bytes.
@@ -244,8 +263,14 @@ spec fn takes_to_protect(timeline: Timeline, catalog: Catalog, number: Int, byte
   }
 }
 
-// Returns none if working that out could take more than the keys of the next moment.
-fn bytes_to_protect(timeline: Timeline, catalog: Catalog, changed: Changed, number: Int) -> Int? {
+// Returns what a moment would weigh if only it and the protected ones were left, or 0 if it's one
+// of them. Returns none if working that out could take more than the keys of the next moment.
+fn weight_among_protected(
+  timeline: Timeline,
+  catalog: Catalog,
+  changed: Changed,
+  number: Int,
+) -> Int? {
   proved require timeline.has(number), lists_every_version(changed, timeline, catalog)
   proved require every i in 0..timeline.moments.size - 1 { is_weighed(timeline, catalog, i) }
 
@@ -256,5 +281,5 @@ fn bytes_to_protect(timeline: Timeline, catalog: Catalog, changed: Changed, numb
   nearest = timeline.neighbors(index)
   if around == nearest { return timeline.moments[index].own_bytes }
   if around.after != nearest.after { return none }
-  timeline.moments[index].record.bytes + catalog.own_bytes(around, changed[around.after])
+  timeline.moments[index].record.bytes + catalog.own_version_bytes(around, changed[around.after])
 }
