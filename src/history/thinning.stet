@@ -128,13 +128,7 @@ pub fn History.plan(self, wanted: Int, span: Span) -> List<Planned> fails NoRoom
     prove kept.has(gone.number)
       and kept.has(@timeline.latest())
       and gone.number < @timeline.latest()
-    index = kept.partition_point(number => number < gone.number)
-    around = Neighbors {
-      before: kept.get(index - 1) else 0,
-      moment: gone.number,
-      after: kept[index + 1],
-    }
-
+    (index, around) = locate_among(kept, gone.number)
     proof one_more_goes(self, kept, choice.going[..turn], index, gone, around)
     planned.push(Planned {
       number: gone.number,
@@ -338,7 +332,7 @@ fn History.spare_unneeded(self, choice: Choice, edit counted: VersionBytes) -> C
 
     chosen = going[turn]
     prove kept.has(@timeline.latest()) and chosen.number < @timeline.latest()
-    (index, around) = gap_in(kept, chosen.number)
+    (index, around) = locate_among(kept, chosen.number)
     proof no_moment_saves_bytes(@catalog, around)
 
     // Most often there's no surplus to speak of, and no need to look at the moment's keys.
@@ -368,22 +362,20 @@ fn History.spare_unneeded(self, choice: Choice, edit counted: VersionBytes) -> C
   Choice { kept, going, surplus }
 }
 
-// Returns where a moment that isn't kept would go among those that are, and its neighbors there.
-fn gap_in(kept: [Int], moment: Int) -> (Int, Neighbors) {
-  proved require are_in_order(kept),
-    moment >= 1,
-    not kept.has(moment),
-    any number in kept { number > moment }
+// Returns where a moment is among those that are kept, or else where it would go, and its neighbors
+// there.
+fn locate_among(kept: [Int], moment: Int) -> (Int, Neighbors) {
+  proved require are_in_order(kept), moment >= 1, any number in kept { number > moment }
 
-  claim result.1.moment == moment and result.1.is_gap_in(kept)
   claim 0 <= result.0 < kept.size
     and every i in 0..kept.size { (i < result.0) == (kept[i] < moment) }
+  claim result.1.moment == moment
+    and result.1.is_gap_in(if kept.has(moment) { kept.without(result.0) } else { kept })
 
   index = kept.partition_point(number => number < moment)
-  (
-    index,
-    Neighbors { before: if index == 0 { 0 } else { kept[index - 1] }, moment, after: kept[index] },
-  )
+  before = if index == 0 { 0 } else { kept[index - 1] }
+  after = if kept[index] == moment { kept[index + 1] } else { kept[index] }
+  (index, Neighbors { before, moment, after })
 }
 
 fn History.discard_all(edit self, choice: Choice) -> List<Discarded> {
