@@ -1,6 +1,6 @@
 // The storage engine: a history whose records are in a file.
 import io
-import ./history { Discarded, History, NoRoom, Planned }
+import ./history { Discarded, History, NoRoom, Planned, are_just_enough }
 import ./label { Label, Loader }
 import ./layout { Budget }
 import ./place { Place }
@@ -162,13 +162,6 @@ spec fn Store.room(self) -> Int { @file.free_bytes() - 2 * @file.layout.cell_byt
 
 spec fn Store.counted_bytes(self) -> Int {
   @file.free_bytes() + @history.bytes() + @history.timeline.pin_bytes()
-}
-
-// True if these discards free `wanted` bytes, and wouldn't without the last of them.
-spec fn free_just_enough(discarded: [Discarded], wanted: Int) -> Bool {
-  freed = discarded.sum(gone => gone.total())
-  freed >= wanted
-    and if discarded.last() is some(final) { freed - final.total() < wanted } else { true }
 }
 
 // Returns the moment that a pin or a snapshot holds.
@@ -633,7 +626,9 @@ fn Store.make_room(
   spec usable = if may_use_reserve { (old @file).free_bytes() } else { (old self).room() }
   claim (fails Full(_)) == (space > usable + max((old @history).freeable_bytes(), 0))
   claim if fails Full(full) { full.needed == space }
-  claim if succeeds { free_just_enough(result, space - usable) }
+  claim if succeeds {
+    are_just_enough(result.map(gone => gone.total()), space - usable)
+  }
 
   // No moment goes that could have been kept, given the others that go.
   claim if succeeds {
@@ -675,7 +670,9 @@ fn refusal(needed: Int, free: Int, no_room: NoRoom) -> Full {
 // Returns what a write that needs this many bytes would give up, and changes nothing.
 pub fn Store.plan(self, needed: Size, now: Moment) -> List<Planned> {
   claim fails == (needed > @room() + max(@history.freeable_bytes(), 0))
-  claim if succeeds { history.are_just_enough(result, needed - @room()) }
+  claim if succeeds {
+    are_just_enough(result.map(step => step.bytes), needed - @room())
+  }
 
   free = @file.free_bytes() - @reserve()
   @history.plan(needed - free, @span_until(now)) catch no_room {

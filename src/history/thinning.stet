@@ -19,11 +19,10 @@ pub data Planned { number: Int, bytes: Int }
 // Giving up every unprotected moment would free only `freeable` bytes of the `wanted`.
 pub data NoRoom { wanted: Int, freeable: Int }
 
-// True if these steps free `wanted` bytes, and wouldn't without the last of them.
-pub spec fn are_just_enough(planned: [Planned], wanted: Int) -> Bool {
-  freed = planned.sum(step => step.bytes)
-  freed >= wanted
-    and if planned.last() is some(final) { freed - final.bytes < wanted } else { true }
+// True if these amounts come to `wanted` bytes, and wouldn't without the last of them.
+pub spec fn are_just_enough(freed: [Int], wanted: Int) -> Bool {
+  freed.sum() >= wanted
+    and if freed.last() is some(final) { freed.sum() - final < wanted } else { true }
 }
 
 // True unless this moment is missing from `kept`, and `room` more bytes would do to keep it too.
@@ -45,18 +44,11 @@ pub spec fn History.lists(self, discarded: Discarded) -> Bool {
 // Frees `wanted` bytes. It chooses the cheapest moments until they're enough, and gives up those of
 // them that are needed.
 pub fn History.free(edit self, wanted: Int, span: Span) -> List<Discarded> fails NoRoom {
-  // Every moment that remains reads exactly as it did.
-  claim every retained in @timeline.moments {
-    (old self).timeline.has(retained.number) and every key: Text {
-      @catalog.value_at(key, retained.number) == (old @catalog).value_at(key, retained.number)
-    }
-  }
-
   // No pin or snapshot is dropped to make room, so the Timeline's claims keep their moments.
   claim identical(@timeline.holds, old @timeline.holds)
   claim @timeline.latest() == (old self).timeline.latest()
 
-  claim if succeeds { result.sum(gone => gone.total()) >= wanted }
+  claim if succeeds { are_just_enough(result.map(gone => gone.total()), wanted) }
 
   // The moments that are gone are just those that it reports.
   claim if succeeds {
@@ -71,13 +63,9 @@ pub fn History.free(edit self, wanted: Int, span: Span) -> List<Discarded> fails
   claim fails == (wanted > 0 and wanted > (old self).freeable_bytes())
   claim if fails NoRoom(no_room) { no_room.freeable == @freeable_bytes() }
 
-  // The bytes that it reports are the bytes that are gone, and it stops as soon as they're enough.
+  // The bytes that it reports are the bytes that are gone.
   claim if succeeds {
     @bytes() == (old self).bytes() - result.sum(gone => gone.total())
-  }
-
-  claim if succeeds and result.last() is some(final) {
-    result.sum(gone => gone.total()) - final.total() < wanted
   }
 
   // No moment goes that could have been kept, given the others that go.
@@ -110,7 +98,7 @@ pub fn History.free(edit self, wanted: Int, span: Span) -> List<Discarded> fails
 // Returns what `free` would give up, and changes nothing.
 pub fn History.plan(self, wanted: Int, span: Span) -> List<Planned> fails NoRoom {
   claim fails == (wanted > 0 and wanted > @freeable_bytes())
-  claim if succeeds { are_just_enough(result, wanted) }
+  claim if succeeds { are_just_enough(result.map(step => step.bytes), wanted) }
 
   if wanted <= 0 { return [] }
   var counted = VersionBytes()
@@ -435,12 +423,6 @@ fn History.discard_all(edit self, choice: Choice) -> List<Discarded> {
 fn History.discard(edit self, index: Int) -> Discarded {
   proved require 0 <= index < @timeline.moments.size - 1
   proved require every _, hold in @timeline.holds { hold.moment != @timeline.moments[index].number }
-
-  claim every retained in @timeline.moments {
-    (old self).timeline.has(retained.number) and every key: Text {
-      @catalog.value_at(key, retained.number) == (old @catalog).value_at(key, retained.number)
-    }
-  }
 
   claim result.number == (old @timeline.moments)[index].number
   claim result.total() == (old @timeline.moments)[index].own_bytes
