@@ -25,7 +25,7 @@ pub type History {
   known_freeable: Int? = none,
 }
   claim if @known_freeable is some(bytes) {
-    bytes == bytes_of(@timeline, @catalog) - protected_bytes_of(@timeline, @catalog)
+    bytes == bytes_of(@timeline, @catalog) - protected_bytes_of(@timeline, @catalog, [])
   }
 
   // No version is stored unless a retained moment sees it.
@@ -62,15 +62,20 @@ spec fn bytes_of(timeline: Timeline, catalog: Catalog) -> Int {
 
 // What it would take to store only the protected moments: a record for each, and for each
 // difference from the one before it.
-pub spec fn History.protected_bytes(self) -> Int { protected_bytes_of(@timeline, @catalog) }
+pub spec fn History.protected_bytes(self, keeping: [Int]) -> Int {
+  protected_bytes_of(@timeline, @catalog, keeping)
+}
 
-spec fn protected_bytes_of(timeline: Timeline, catalog: Catalog) -> Int {
-  kept = timeline.protected_numbers()
-  timeline.protected_records().sum(pair => pair.1.bytes) + catalog.bytes_to_store(kept, kept.size)
+spec fn protected_bytes_of(timeline: Timeline, catalog: Catalog, keeping: [Int]) -> Int {
+  kept = timeline.protected_numbers(keeping)
+  timeline.protected_records(keeping).sum(pair => pair.1.bytes)
+    + catalog.bytes_to_store(kept, kept.size)
 }
 
 // What giving up every unprotected moment would free.
-pub spec fn History.freeable_bytes(self) -> Int { @bytes() - @protected_bytes() }
+pub spec fn History.freeable_bytes(self, keeping: [Int]) -> Int {
+  @bytes() - @protected_bytes(keeping)
+}
 
 // True if nothing differs but whether the freeable bytes have been counted.
 pub spec fn History.is_same_as(self, other: History) -> Bool {

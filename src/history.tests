@@ -133,7 +133,13 @@ fn Model.cheapest(self, held: [Int], span: Span) -> Int {
 }
 
 type Wanted = Int where 0 <= it <= 150
-type Step = write(List<Change>, seconds_later: u8) | hold(Key) | release(Key) | free(Wanted)
+
+type Step =
+  | write(List<Change>, seconds_later: u8)
+  | hold(Key)
+  | release(Key)
+  | free(Wanted)
+  | free_keeping(Wanted, choices: [u8; 2])
 
 test "making room gives up the cheapest moments, or none if it can't succeed" (
   steps: List<Step>,
@@ -170,18 +176,35 @@ test "making room gives up the cheapest moments, or none if it can't succeed" (
         span = Span { began: Moment.epoch(), now }
         expect_to_free(edit history, edit model, wanted, holds.values() + [latest], span)
       }
+      :free_keeping(wanted, choices) => {
+        span = Span { began: Moment.epoch(), now }
+        keeping = choices.map(choice => model.copies[Int(choice) % model.copies.size].number)
+        held = holds.values() + [latest] + keeping
+        expect_to_free(edit history, edit model, wanted, held, span, keeping)
+      }
     }
   }
 
   expect_alike(history, model)
 }
 
-fn expect_to_free(edit history: History, edit model: Model, wanted: Int, held: [Int], span: Span) {
+// `held` has every moment that may not go, including those in `keeping`, which a plan can't take.
+fn expect_to_free(
+  edit history: History,
+  edit model: Model,
+  wanted: Int,
+  held: [Int],
+  span: Span,
+  keeping: [Int] = [],
+) {
   freeable = bytes_to_store(model.copies)
     - bytes_to_store(model.copies.filter(each_copy => held.has(each_copy.number)))
   if freeable < wanted {
-    expect history.plan(wanted, span) fails NoRoom { wanted, freeable }
-    expect history.free(wanted, span) fails NoRoom { wanted, freeable }
+    if keeping.is_empty() {
+      expect history.plan(wanted, span) fails NoRoom { wanted, freeable }
+    }
+
+    expect history.free(wanted, span, keeping) fails NoRoom { wanted, freeable }
     return
   }
 
@@ -203,8 +226,11 @@ fn expect_to_free(edit history: History, edit model: Model, wanted: Int, held: [
     model.copies.retain(each_copy => each_copy.number != number)
   }
 
-  expect history.plan(wanted, span).map(step => (step.number, step.bytes)) == expected
-  expect history.free(wanted, span).map(gone => (gone.number, gone.bytes())) == expected
+  if keeping.is_empty() {
+    expect history.plan(wanted, span).map(step => (step.number, step.bytes)) == expected
+  }
+
+  expect history.free(wanted, span, keeping).map(gone => (gone.number, gone.bytes())) == expected
 }
 
 data Written { changes: List<Change>, seconds_later: u16, hold_chance: u8 }

@@ -164,6 +164,9 @@ spec fn Store.counted_bytes(self) -> Int {
   @file.free_bytes() + @history.bytes() + @history.timeline.pin_bytes()
 }
 
+// Fails as a read of this moment would, if it isn't retained.
+fn Store.check_retained(self, moment: Int) { _ = @history.timeline.find(moment) }
+
 // Returns the moment that a pin or a snapshot holds.
 pub fn Store.moment_named(self, name: Str) -> Int {
   @history.timeline.holds.get(name)?.moment else fail NameProblem.unknown(name)
@@ -245,8 +248,12 @@ fn Store.read_value(self, key: Str, place: Place) -> Text {
   @file.read_body(place)?.into_text() else fail DamagedValue { key }
 }
 
-// Makes the changes as one new moment, after giving up older ones if that's needed.
-pub fn Store.write(edit self, changes: Changes, now: Moment) -> Outcome {
+// Makes the changes as one new moment, after giving up older ones if that's needed. It won't
+// give up any in `keeping`.
+pub fn Store.write(edit self, changes: Changes, now: Moment, keeping: [Int] = []) -> Outcome {
+  proved require @history.timeline.has_all(keeping)
+
+  claim @history.timeline.has_all(keeping)
   claim if succeeds { @has_given_up(result.discarded, old self) }
 
   // Afterward each key that was put has a value, each that was deleted has none, and no other
@@ -267,11 +274,11 @@ pub fn Store.write(edit self, changes: Changes, now: Moment) -> Outcome {
   // It's refused only if it wouldn't fit with every unprotected moment gone, and deletions may use
   // the reserve too.
   claim if fails Full(full) {
-    full.needed > (old self).room() + (old @history).freeable_bytes()
+    full.needed > (old self).room() + (old @history).freeable_bytes(keeping)
   }
 
   claim if fails Full(full) and every _, value in changes { value is none } {
-    full.needed > (old @file).free_bytes() + (old @history).freeable_bytes()
+    full.needed > (old @file).free_bytes() + (old @history).freeable_bytes(keeping)
   }
 
   // A write that gives any key a new value leaves the reserve whole.
@@ -313,7 +320,7 @@ pub fn Store.write(edit self, changes: Changes, now: Moment) -> Outcome {
   if records.is_empty() { return Outcome { moment: none } }
   records.push(Label.moment(number, span.now, span.began).record())
   discarded =
-    @make_room(records, span, may_use_reserve: keys.all(((_, is_deletion)) => is_deletion))
+    @make_room(records, span, keeping, may_use_reserve: keys.all(((_, is_deletion)) => is_deletion))
 
   places = @file.add(records)
   var entries = Map<Text, Entry>()
@@ -361,17 +368,18 @@ pub fn Store.revert(edit self, from: Int, to: Int, prefix: Str, now: Moment) -> 
     }
   }
 
-  // What it writes is just the batch that undoes the difference.
-  claim before Store.write(_, changes, _) {
-    any Store.undoing(_, first, second, under) returned batch {
-      first == from and second == to and under == prefix and identical(batch.0, changes)
-    }
+  // What it writes is just the batch that undoes the difference, and it keeps just FROM and TO.
+  claim before Store.write(_, changes, _, keeping) {
+    keeping == [from, to]
+      and any Store.undoing(_, first, second, under) returned batch {
+        first == from and second == to and under == prefix and identical(batch.0, changes)
+      }
   }
 
   claim if succeeds { Store.write returned _ }
 
   (changes, kept) = @undoing(from, to, prefix)
-  Reverted { kept, outcome: @write_keeping(from, to, changes, now) }
+  Reverted { kept, outcome: @write(changes, now, keeping: [from, to]) }
 }
 
 // Returns the batch that a revert writes, and the keys that it keeps.
@@ -448,54 +456,13 @@ spec fn reads_differently(key: Str, first: Int, second: Int) -> Bool {
   }
 }
 
-// The names of the snapshots that a revert holds. A script's names can't begin with a sign.
-const from_snapshot = "-from"
-const to_snapshot = "-to"
-
-// Like `write`, but it doesn't give up either of these moments.
-fn Store.write_keeping(edit self, from: Int, to: Int, changes: Changes, now: Moment) -> Outcome {
-  proved require @has_both(from, to)
-
-  claim @has_both(from, to)
-  claim identical(@history.timeline.holds, old @history.timeline.holds)
-  claim if succeeds { @has_given_up(result.discarded, old self) }
-  claim every key: Text {
-    if succeeds { @has_applied(changes, key, old self) }
-  }
-
-  proof maps_go_by_entries()
-  spec holds = old @history.timeline.holds.entry_list()
-  @history.hold(from_snapshot, Hold { moment: from, kind: :snapshot })
-  spec with_from = @history.timeline.holds.entry_list()
-  prove identical(SpecMap.of(@history.timeline.holds).without(from_snapshot).entry_list(), holds)
-  @history.hold(to_snapshot, Hold { moment: to, kind: :snapshot })
-  spec with_both = @history.timeline.holds.entry_list()
-  prove identical(SpecMap.of(@history.timeline.holds).without(to_snapshot).entry_list(), with_from)
-  outcome = @write(changes, now) catch e {
-    prove identical(@history.timeline.holds.entry_list(), with_both)
-    prove @has_both(from, to)
-    @history.release(to_snapshot)
-    prove identical(@history.timeline.holds.entry_list(), with_from)
-    @history.release(from_snapshot)
-    prove identical(@history.timeline.holds.entry_list(), holds)
-    fail e
-  }
-
-  prove identical(@history.timeline.holds.entry_list(), with_both)
-  prove @has_both(from, to)
-  @history.release(to_snapshot)
-  prove identical(@history.timeline.holds.entry_list(), with_from)
-  @history.release(from_snapshot)
-  prove identical(@history.timeline.holds.entry_list(), holds)
-  outcome
+spec fn Store.is_pinned(self, moment: Int, name: Str) -> Bool {
+  @hold_named(name) is some(hold) and hold.moment == moment and hold.kind is :pin(_)
 }
 
 // Protects a moment until it's unpinned, and returns what was given up to make room for the pin.
 pub fn Store.pin(edit self, name: Str, moment: Int, now: Moment) -> List<Discarded> {
-  claim if succeeds {
-    @hold_named(name) is some(hold) and hold.moment == moment and hold.kind is :pin(_)
-  }
-
+  claim if succeeds { @is_pinned(moment, name) }
   claim if succeeds { @has_given_up(result, old self) }
   claim if succeeds and (old self).hold_named(name) is none {
     @room() >= 0 and RecordFile.add returned _
@@ -510,51 +477,29 @@ pub fn Store.pin(edit self, name: Str, moment: Int, now: Moment) -> List<Discard
     if held == moment { return [] }
   }
 
-  (record, discarded) = @make_room_for_pin(name, moment, now)
-  pinned = Hold { moment, kind: :pin(@file.add([record])[0]) }
-  @history.hold(name, pinned)
-  prove @hold_named(name) == pinned  // Without this, the search for the first claim is unsteady.
+  @check_name_is_free(name)
+  @check_retained(moment)
+  record = Label.pin(name, moment).record()
+  discarded = @make_room([record], @span_until(now), keeping: [moment], may_use_reserve: false)
+  @save_pin(name, moment, record)
   discarded
 }
 
-// Returns the pin's record, and what was given up for it.
-fn Store.make_room_for_pin(
-  edit self,
-  name: Str,
-  moment: Int,
-  now: Moment,
-) -> (Record, List<Discarded>) {
-  claim identical(@history.timeline.holds, old @history.timeline.holds)
-  claim if succeeds { @hold_named(name) is none and @history.timeline.has(moment) }
-  claim if succeeds { @has_given_up(result.1, old self) }
+fn Store.save_pin(edit self, name: Str, moment: Int, record: Record) {
+  proved require @hold_named(name) is none, @history.timeline.has(moment)
+
   claim if succeeds {
-    @room() >= record_file.space_for_all(@file.layout, [result.0])
+    @is_pinned(moment, name) and RecordFile.add returned _
+  } else {
+    fails io.Error(_)
   }
 
-  claim if fails NameProblem(_) { (old self).hold_named(name) is not none }
-  claim if fails timeline.Unreadable(_) { not (old @history).timeline.has(moment) }
-  claim if fails Full(_) { Store.make_room failed Full(_) }
-
-  proof maps_go_by_entries()
-
-  // A snapshot keeps the moment from being given up to make room for its own pin.
-  @open_snapshot(name, moment)
-  spec holds = old @history.timeline.holds.entry_list()
-  prove identical(SpecMap.of(@history.timeline.holds).without(name).entry_list(), holds)
-  spec with_snapshot = @history.timeline.holds
-  record = Label.pin(name, moment).record()
-  discarded = @make_room([record], @span_until(now), may_use_reserve: false) catch e {
-    prove identical(@history.timeline.holds.entry_list(), with_snapshot.entry_list())
-    @history.release(name)
-    prove identical(@history.timeline.holds.entry_list(), holds)
-    fail e
+  claim @history.timeline.moments == old @history.timeline.moments
+  claim if succeeds {
+    @room() == (old self).room() - record_file.space_for_all(@file.layout, [record])
   }
 
-  prove @history.timeline.has(moment)
-  prove identical(@history.timeline.holds.entry_list(), with_snapshot.entry_list())
-  @history.release(name)
-  prove identical(@history.timeline.holds.entry_list(), holds)
-  (record, discarded)
+  @history.hold(name, Hold { moment, kind: :pin(@file.add([record])[0]) })
 }
 
 pub fn Store.unpin(edit self, name: Str) {
@@ -577,7 +522,7 @@ pub fn Store.open_snapshot(edit self, name: Str, moment: Int) {
   claim if succeeds { @hold_named(name) == Hold { moment, kind: :snapshot } }
   claim if fails { identical(self, old self) }
 
-  if @history.timeline.holds.has(name) { fail NameProblem.taken(name) }
+  @check_name_is_free(name)
   @history.hold(name, Hold { moment, kind: :snapshot })
 }
 
@@ -593,6 +538,10 @@ pub fn Store.close_snapshot(edit self, name: Str) {
   }
 
   @history.release(name)
+}
+
+fn Store.check_name_is_free(self, name: Str) {
+  if @history.timeline.holds.has(name) { fail NameProblem.taken(name) }
 }
 
 // Each moment is later than the one before, even if the clock has stopped or gone back.
@@ -616,15 +565,19 @@ fn Store.make_room(
   edit self,
   records: [Record],
   span: Span,
+  keeping: [Int],
   may_use_reserve: Bool,
 ) -> List<Discarded> {
+  proved require @history.timeline.has_all(keeping)
+
+  claim @history.timeline.has_all(keeping)
   claim if succeeds { @has_given_up(result, old self) }
   claim identical(@history.timeline.holds, old @history.timeline.holds)
   claim @latest() == (old self).latest() and @file.layout == old @file.layout
 
   spec space = record_file.space_for_all(old @file.layout, records)
   spec usable = if may_use_reserve { (old @file).free_bytes() } else { (old self).room() }
-  claim (fails Full(_)) == (space > usable + max((old @history).freeable_bytes(), 0))
+  claim (fails Full(_)) == (space > usable + max((old @history).freeable_bytes(keeping), 0))
   claim if fails Full(full) { full.needed == space }
   claim if succeeds {
     are_just_enough(result.map(gone => gone.total()), space - usable)
@@ -648,7 +601,7 @@ fn Store.make_room(
 
   needed = records.sum(record => @file.cost(record))
   free = @file.free_bytes() - if may_use_reserve { 0 } else { @reserve() }
-  discarded = @history.free(needed - free, span) catch no_room {
+  discarded = @history.free(needed - free, span, keeping) catch no_room {
     fail refusal(needed, free, no_room)
   }
 
@@ -669,7 +622,7 @@ fn refusal(needed: Int, free: Int, no_room: NoRoom) -> Full {
 
 // Returns what a write that needs this many bytes would give up, and changes nothing.
 pub fn Store.plan(self, needed: Size, now: Moment) -> List<Planned> {
-  claim fails == (needed > @room() + max(@history.freeable_bytes(), 0))
+  claim fails == (needed > @room() + max(@history.freeable_bytes([]), 0))
   claim if succeeds {
     are_just_enough(result.map(step => step.bytes), needed - @room())
   }

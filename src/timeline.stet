@@ -54,6 +54,10 @@ pub spec fn Timeline.has(self, number: Int) -> Bool {
   any retained in @moments { retained.number == number }
 }
 
+pub spec fn Timeline.has_all(self, numbers: [Int]) -> Bool {
+  every number in numbers { @has(number) }
+}
+
 pub spec fn Timeline.pin_bytes(self) -> Int {
   @holds.entry_list().sum(entry => entry.value.bytes())
 }
@@ -185,14 +189,15 @@ pub fn Timeline.neighbors(self, index: Int) -> Neighbors {
   }
 }
 
-// True of the moments that may not be given up: the latest, and those that are held.
-pub spec fn Timeline.is_protected(self, number: Int) -> Bool {
-  number == @latest() or any _, hold in @holds { hold.moment == number }
+// True of the moments that may not be given up: the latest, those that are held, and any that the
+// change being made is `keeping`, as a revert does its FROM and TO.
+pub spec fn Timeline.is_protected(self, number: Int, keeping: [Int]) -> Bool {
+  number == @latest() or keeping.has(number) or any _, hold in @holds { hold.moment == number }
 }
 
 // The number and the record of each protected moment, in order.
-pub spec fn Timeline.protected_records(self) -> [(Int, Place)] {
-  @records().filter(pair => @is_protected(pair.0))
+pub spec fn Timeline.protected_records(self, keeping: [Int]) -> [(Int, Place)] {
+  @records().filter(pair => @is_protected(pair.0, keeping))
 }
 
 pub spec fn Timeline.records(self) -> [(Int, Place)] {
@@ -211,53 +216,64 @@ pub fn Timeline.number_list(self) -> List<Int> {
   @moments.map(retained => Int(retained.number))
 }
 
-pub spec fn Timeline.protected_numbers(self) -> [Int] {
+pub spec fn Timeline.protected_numbers(self, keeping: [Int]) -> [Int] {
   claim are_in_order(result)
 
-  @protected_records().map(pair => pair.0)
+  @protected_records(keeping).map(pair => pair.0)
 }
 
-pub fn Timeline.protected(self) -> Set<Int> {
-  claim every number: Int { result.has(number) == @is_protected(number) }
+pub fn Timeline.protected(self, keeping: [Int] = []) -> Set<Int> {
+  claim every number: Int { result.has(number) == @is_protected(number, keeping) }
 
-  var numbers = Set<Int>()
+  var numbers = Set.of(keeping)
   numbers.add(@latest())
   for _, hold in @holds { numbers.add(hold.moment) }
   numbers
 }
 
 // Returns the nearest protected moment on each side of this one, or none if it's protected itself.
-pub fn Timeline.protected_around(self, number: Int) -> Neighbors? {
+pub fn Timeline.protected_around(self, number: Int, keeping: [Int]) -> Neighbors? {
   proved require @has(number)
 
-  claim (result is none) == @is_protected(number)
-  claim if result is some(around) { around.moment == number and @is_unprotected_gap(around) }
-
-  var before = 0, after = @latest()
-  for _, hold in @holds {
-    invariant 0 <= before < number <= after
-      and (before == 0 or @is_protected(before))
-      and @is_protected(after)
-    invariant after <= @latest() and every name, done in @holds {
-      _rest.has(name) or done.moment <= before or done.moment >= after
-    }
-
-    if hold.moment < number {
-      before = max(before, hold.moment)
-    } else {
-      after = min(after, hold.moment)
-    }
+  claim (result is none) == @is_protected(number, keeping)
+  claim if result is some(around) {
+    around.moment == number and @is_unprotected_gap(around, keeping)
   }
 
-  if after == number { none } else { Neighbors { before, moment: number, after } }
+  var around = Neighbors { before: 0, moment: number, after: @latest() }
+  for _, hold in @holds {
+    invariant around.moment == number and @are_protected(around, keeping)
+    invariant every name, done in @holds { _rest.has(name) or around.is_outside(done.moment) }
+
+    around.close_in(hold.moment)
+  }
+
+  for index, kept in keeping {
+    invariant around.moment == number and @are_protected(around, keeping)
+    invariant every _, hold in @holds { around.is_outside(hold.moment) }
+    invariant every i in 0..index { around.is_outside(keeping[i]) }
+
+    around.close_in(kept)
+  }
+
+  if around.after == number { none } else { around }
+}
+
+// True of protected neighbors, of which the later may be the moment itself.
+spec fn Timeline.are_protected(self, around: Neighbors, keeping: [Int]) -> Bool {
+  0 <= around.before < around.moment <= around.after <= @latest()
+    and (around.before == 0 or @is_protected(around.before, keeping))
+    and @is_protected(around.after, keeping)
 }
 
 // True if the neighbors are protected, and no moment between them is.
-pub spec fn Timeline.is_unprotected_gap(self, around: Neighbors) -> Bool {
+pub spec fn Timeline.is_unprotected_gap(self, around: Neighbors, keeping: [Int]) -> Bool {
   0 <= around.before < around.moment < around.after
-    and (around.before == 0 or @is_protected(around.before))
-    and @is_protected(around.after)
-    and every number: Int { around.is_outside(number) or not @is_protected(number) }
+    and (around.before == 0 or @is_protected(around.before, keeping))
+    and @is_protected(around.after, keeping)
+    and every number: Int {
+      around.is_outside(number) or not @is_protected(number, keeping)
+    }
 }
 
 pub fn Timeline.can_add_at(self, time: Moment) -> Bool {
@@ -276,7 +292,7 @@ pub fn Timeline.remove(edit self, index: Int) -> Retained {
   proved require every _, hold in @holds { hold.moment != @moments[index].number }
 
   claim @records() == (old self).records().without(index)
-  claim @protected_records() == (old self).protected_records()
+  claim @protected_records([]) == (old self).protected_records([])
   claim every number: Int {
     @has(number) == ((old self).has(number) and number != result.number)
   }
@@ -285,15 +301,19 @@ pub fn Timeline.remove(edit self, index: Int) -> Retained {
   prove @records() == (old self).records().without(index)
   prove @latest() == (old self).latest()
   spec was = old self
-  prove not was.is_protected(was.records()[index].0)
-  proof filter_same(@records(), pair => @is_protected(pair.0), pair => was.is_protected(pair.0))
-  prove was.records().without(index).filter(pair => was.is_protected(pair.0))
-    == was.protected_records()
+  prove not was.is_protected(was.records()[index].0, [])
+  proof filter_same(
+    @records(),
+    pair => @is_protected(pair.0, []),
+    pair => was.is_protected(pair.0, []),
+  )
+  prove was.records().without(index).filter(pair => was.is_protected(pair.0, []))
+    == was.protected_records([])
   removed
 }
 
 pub fn Timeline.set_own_bytes(edit self, index: Int, bytes: Int) {
-  claim @protected_records() == (old self).protected_records()
+  claim @protected_records([]) == (old self).protected_records([])
 
   @moments[index].own_bytes = bytes
   prove @records() == (old self).records()

@@ -29,6 +29,11 @@ pub data Neighbors { before: Int, moment: Int, after: Int }
 // Another moment between the same neighbors.
 pub fn Neighbors.at(self, moment: Int) -> Neighbors { Neighbors { ..self, moment } }
 
+// Makes this number a neighbor, if it's nearer than the one on its side.
+pub fn Neighbors.close_in(edit self, number: Int) {
+  if number < @moment { @before = max(@before, number) } else { @after = min(@after, number) }
+}
+
 pub spec fn Neighbors.is_ordered(self) -> Bool { @before <= @moment <= @after }
 
 // True of both neighbors, and of all the moments beyond them.

@@ -42,11 +42,15 @@ pub spec fn History.lists(self, discarded: Discarded) -> Bool {
 }
 
 // Frees `wanted` bytes. It chooses the cheapest moments until they're enough, and gives up those of
-// them that are needed.
-pub fn History.free(edit self, wanted: Int, span: Span) -> List<Discarded> fails NoRoom {
+// them that are needed. For this call, the moments in `keeping` are protected too.
+pub fn History.free(edit self, wanted: Int, span: Span, keeping: [Int] = []) -> List<Discarded>
+    fails NoRoom {
+  proved require @timeline.has_all(keeping)
+
   // No pin or snapshot is dropped to make room, so the Timeline's claims keep their moments.
   claim identical(@timeline.holds, old @timeline.holds)
   claim @timeline.latest() == (old self).timeline.latest()
+  claim @timeline.has_all(keeping)
 
   claim if succeeds { are_just_enough(result.map(gone => gone.total()), wanted) }
 
@@ -60,8 +64,8 @@ pub fn History.free(edit self, wanted: Int, span: Span) -> List<Discarded> fails
 
   // It's refused only if giving up every unprotected moment wouldn't do, and says what that would
   // free.
-  claim fails == (wanted > 0 and wanted > (old self).freeable_bytes())
-  claim if fails NoRoom(no_room) { no_room.freeable == @freeable_bytes() }
+  claim fails == (wanted > 0 and wanted > (old self).freeable_bytes(keeping))
+  claim if fails NoRoom(no_room) { no_room.freeable == @freeable_bytes(keeping) }
 
   // The bytes that it reports are the bytes that are gone.
   claim if succeeds {
@@ -87,8 +91,8 @@ pub fn History.free(edit self, wanted: Int, span: Span) -> List<Discarded> fails
 
   if wanted <= 0 { return [] }
   var counted = VersionBytes()
-  choice = @decide(wanted, span, edit counted) catch no_room {
-    @known_freeable = no_room.freeable
+  choice = @decide(wanted, span, keeping, edit counted) catch no_room {
+    if @cost_of_keeping(keeping) is some(bytes) { @known_freeable = no_room.freeable + bytes }
     fail no_room
   }
 
@@ -97,12 +101,12 @@ pub fn History.free(edit self, wanted: Int, span: Span) -> List<Discarded> fails
 
 // Returns what `free` would give up, and changes nothing.
 pub fn History.plan(self, wanted: Int, span: Span) -> List<Planned> fails NoRoom {
-  claim fails == (wanted > 0 and wanted > @freeable_bytes())
+  claim fails == (wanted > 0 and wanted > @freeable_bytes([]))
   claim if succeeds { are_just_enough(result.map(step => step.bytes), wanted) }
 
   if wanted <= 0 { return [] }
   var counted = VersionBytes()
-  choice = @decide(wanted, span, edit counted)
+  choice = @decide(wanted, span, [], edit counted)
   var kept = @timeline.number_list(), planned = List<Planned>()
   proof everything_is_kept(self)
   for turn, gone in choice.going {
@@ -151,7 +155,7 @@ spec fn History.is_split_into(self, kept: [Int], going: [Retained]) -> Bool {
     and (every gone in going {
       @timeline.moments.has(gone)
         and not kept.has(gone.number)
-        and not @timeline.is_protected(gone.number)
+        and not @timeline.is_protected(gone.number, [])
     })
     and every retained in @timeline.moments { kept.has(retained.number) or going.has(retained) }
 }
@@ -163,52 +167,93 @@ spec fn History.frees(self, choice: Choice, wanted: Int) -> Bool {
 }
 
 // Returns which moments have to go, to free `wanted` bytes.
-fn History.decide(self, wanted: Int, span: Span, edit counted: VersionBytes) -> Choice
-    fails NoRoom {
-  proved require wanted > 0, are_counted_right(counted, @catalog)
+fn History.decide(
+  self,
+  wanted: Int,
+  span: Span,
+  keeping: [Int],
+  edit counted: VersionBytes,
+) -> Choice fails NoRoom {
+  proved require wanted > 0, @timeline.has_all(keeping), are_counted_right(counted, @catalog)
 
-  claim fails == (wanted > @freeable_bytes())
-  claim if fails NoRoom(no_room) { no_room.freeable == @freeable_bytes() }
+  claim fails == (wanted > @freeable_bytes(keeping))
+  claim if fails NoRoom(no_room) { no_room.freeable == @freeable_bytes(keeping) }
   claim if succeeds {
     @frees(result, wanted) and are_counted_right(counted, @catalog)
+  }
+
+  claim if succeeds {
+    every number in keeping { result.kept.has(number) }
   }
 
   claim if succeeds {
     every gone in result.going { @has_no_room_for(gone, result.kept, result.surplus) }
   }
 
-  if @known_freeable is some(freeable) and freeable < wanted { fail NoRoom { wanted, freeable } }
+  known = @recall_freeable(keeping)
+  if known is some(freeable) and freeable < wanted { fail NoRoom { wanted, freeable } }
 
-  protected = @timeline.protected()
-  if @known_freeable is none {
-    freeable = @count_freeable(protected, enough: wanted)
+  protected = @timeline.protected(keeping)
+  if known is none {
+    freeable = @count_freeable(protected, keeping, enough: wanted)
     if freeable < wanted { fail NoRoom { wanted, freeable } }
   }
 
-  chosen = @choose(wanted, protected, span, edit counted)
+  chosen = @choose(wanted, protected, keeping, span, edit counted)
   @spare_unneeded(chosen, edit counted)
+}
+
+// Returns the freeable bytes if they follow cheaply from the last count.
+fn History.recall_freeable(self, keeping: [Int]) -> Int? {
+  proved require @timeline.has_all(keeping)
+
+  claim if result is some(bytes) { bytes == @freeable_bytes(keeping) }
+
+  freeable = try @known_freeable
+  freeable - (try @cost_of_keeping(keeping))
+}
+
+// Returns how many fewer bytes are freeable while these moments are kept, if that's cheap to tell.
+fn History.cost_of_keeping(self, keeping: [Int]) -> Int? {
+  proved require @timeline.has_all(keeping)
+
+  claim if result is some(bytes) { bytes == @freeable_bytes([]) - @freeable_bytes(keeping) }
+
+  var cost = 0
+  for index, number in keeping {
+    invariant cost == @protected_bytes(keeping[..index]) - @protected_bytes([])
+
+    bytes = try weight_among_protected(@timeline, @catalog, @changed, number, keeping[..index])
+    proof one_more_kept(@timeline, @catalog, keeping, index, bytes)
+    cost += bytes
+  }
+
+  cost
 }
 
 // Returns how many bytes giving up every unprotected moment would free. It stops counting once it
 // has reached `enough`, which is usually long before it has seen every key.
-fn History.count_freeable(self, protected: Set<Int>, enough: Int) -> Int {
-  proved require every number: Int { protected.has(number) == @timeline.is_protected(number) }
+fn History.count_freeable(self, protected: Set<Int>, keeping: [Int], enough: Int) -> Int {
+  proved require every number: Int {
+    protected.has(number) == @timeline.is_protected(number, keeping)
+  }
 
-  claim result == @freeable_bytes() or enough <= result <= @freeable_bytes()
+  claim result == @freeable_bytes(keeping) or enough <= result <= @freeable_bytes(keeping)
 
-  spec numbers = @timeline.protected_numbers()
+  spec numbers = @timeline.protected_numbers(keeping)
   proof catalog.no_more_than_stored(@catalog, numbers)
-  spec of_moments =
-    @timeline.records().sum(pair => if @timeline.is_protected(pair.0) { 0 } else { pair.1.bytes })
-  prove @freeable_bytes()
+  spec of_moments = @timeline.records()
+    .sum(pair => if @timeline.is_protected(pair.0, keeping) { 0 } else { pair.1.bytes })
+  prove @freeable_bytes(keeping)
     == of_moments + @catalog.bytes() - @catalog.bytes_to_store(numbers, numbers.size)
   var bytes = 0, kept = List<Int>()
   for index, retained in @timeline.moments {
     spec done = @timeline.records()[..index]
 
-    invariant kept == done.filter(pair => @timeline.is_protected(pair.0)).map(pair => pair.0)
+    invariant kept
+      == done.filter(pair => @timeline.is_protected(pair.0, keeping)).map(pair => pair.0)
     invariant bytes
-      == done.sum(pair => if @timeline.is_protected(pair.0) { 0 } else { pair.1.bytes })
+      == done.sum(pair => if @timeline.is_protected(pair.0, keeping) { 0 } else { pair.1.bytes })
 
     prove bytes <= of_moments
     if bytes >= enough { return bytes }
@@ -228,13 +273,17 @@ fn History.choose(
   self,
   wanted: Int,
   protected: Set<Int>,
+  keeping: [Int],
   span: Span,
   edit counted: VersionBytes,
 ) -> Choice {
-  proved require 0 < wanted <= @freeable_bytes(), are_counted_right(counted, @catalog)
-  proved require every number: Int { protected.has(number) == @timeline.is_protected(number) }
+  proved require 0 < wanted <= @freeable_bytes(keeping), are_counted_right(counted, @catalog)
+  proved require every number: Int {
+    protected.has(number) == @timeline.is_protected(number, keeping)
+  }
 
   claim @frees(result, wanted) and are_counted_right(counted, @catalog)
+  claim every gone in result.going { not keeping.has(gone.number) }
 
   // The trial is the timeline without the chosen moments. Most writes need only one, and so no
   // trial.
@@ -246,6 +295,7 @@ fn History.choose(
 
     invariant freed < wanted and trial.holds.is_empty() and are_counted_right(counted, @catalog)
     invariant @is_split_into(left.numbers(), going)
+    invariant every gone in going { not keeping.has(gone.number) }
     invariant freed == @bytes() - @bytes_to_keep(left.numbers())
     invariant @is_tried_by(left, runs)
     invariant every i in 0..left.moments.size - 1 { is_weighed(left, @catalog, i) }
@@ -255,7 +305,9 @@ fn History.choose(
 
     // The moments never run out before they've freed what was counted.
     prove cheapest is not none by {
-      if cheapest is none { only_protected_are_kept(self, remaining.numbers(), going) }
+      if cheapest is none {
+        only_protected_are_kept(self, remaining.numbers(), going, keeping)
+      }
     }
 
     index = cheapest else never
@@ -309,12 +361,14 @@ fn History.spare_unneeded(self, choice: Choice, edit counted: VersionBytes) -> C
 
   spec allowed = @bytes_to_keep(choice.kept) + choice.surplus
   claim @frees(result, @bytes() - allowed)
+  claim every number in choice.kept { result.kept.has(number) }
   claim every gone in result.going { @has_no_room_for(gone, result.kept, result.surplus) }
 
   var kept = choice.kept, going = choice.going, surplus = choice.surplus
   for turn in reverse 0..going.size {
     invariant turn <= going.size and surplus >= 0 and are_counted_right(counted, @catalog)
     invariant @is_split_into(kept, going)
+    invariant every number in choice.kept { kept.has(number) }
     invariant @bytes_to_keep(kept) + surplus == allowed
     invariant every i in turn..going.size { @has_no_room_for(going[i], kept, surplus) }
 
@@ -427,7 +481,7 @@ fn History.discard(edit self, index: Int) -> Discarded {
   claim result.number == (old @timeline.moments)[index].number
   claim result.total() == (old @timeline.moments)[index].own_bytes
   claim @bytes() == (old self).bytes() - result.total()
-  claim @protected_bytes() == (old self).protected_bytes()
+  claim @protected_bytes([]) == (old self).protected_bytes([])
   claim @timeline.records() == (old @timeline).records().without(index)
   claim @catalog.is_thinned_from(old @catalog, (old @timeline).neighbors(index))
   claim every number: Int {
@@ -463,9 +517,9 @@ fn History.discard(edit self, index: Int) -> Discarded {
   }
 
   proof catalog.nothing_only_for(@catalog, around)
-  spec kept = (old self).timeline.protected_numbers()
+  spec kept = (old self).timeline.protected_numbers([])
   prove every number in kept {
-    (old self).timeline.has(number) and (old self).timeline.is_protected(number)
+    (old self).timeline.has(number) and (old self).timeline.is_protected(number, [])
   }
 
   prove every number in kept { around.is_outside(number) }
@@ -475,5 +529,11 @@ fn History.discard(edit self, index: Int) -> Discarded {
   proof others_stay_weighed(@timeline, @catalog, old self, index)
   reweigh(edit @timeline, @catalog, @changed, index - 1)
   reweigh(edit @timeline, @catalog, @changed, index)
+  prove @timeline.protected_records([]) == (old @timeline).protected_records([])
+  prove protected_bytes_of(@timeline, @catalog, []) == (old self).protected_bytes([])
+  proof moments_take_their_records(@timeline)
+  proof moments_take_their_records(old @timeline)
+  prove bytes_of(@timeline, @catalog)
+    == (old self).bytes() - (old @timeline.moments)[index].own_bytes
   Discarded { number: around.moment, records }
 }

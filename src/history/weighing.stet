@@ -31,7 +31,7 @@ fn reweigh(edit timeline: Timeline, catalog: Catalog, changed: Changed, index: I
   }
 
   claim timeline.records() == (old timeline).records()
-  claim timeline.protected_records() == (old timeline).protected_records()
+  claim timeline.protected_records([]) == (old timeline).protected_records([])
   claim every i in 0..timeline.moments.size - 1 {
     if i == index or is_weighed(old timeline, catalog, i) { is_weighed(timeline, catalog, i) }
   }
@@ -251,13 +251,19 @@ fn History.version_bytes_gained_at(self, index: Int, around: Neighbors) -> Int {
 }
 
 // True if protecting this moment too would take that many of the freeable bytes.
-spec fn takes_to_protect(timeline: Timeline, catalog: Catalog, number: Int, bytes: Int) -> Bool {
-  if timeline.is_protected(number) { return bytes == 0 }
+spec fn takes_to_protect(
+  timeline: Timeline,
+  catalog: Catalog,
+  number: Int,
+  bytes: Int,
+  keeping: [Int],
+) -> Bool {
+  if timeline.is_protected(number, keeping) { return bytes == 0 }
   any retained in timeline.moments {
     any around: Neighbors {
       retained.number == number
         and around.moment == number
-        and timeline.is_unprotected_gap(around)
+        and timeline.is_unprotected_gap(around, keeping)
         and bytes == retained.record.bytes + catalog.bytes_only_for(around)
     }
   }
@@ -270,13 +276,14 @@ fn weight_among_protected(
   catalog: Catalog,
   changed: Changed,
   number: Int,
+  keeping: [Int] = [],
 ) -> Int? {
   proved require timeline.has(number), lists_every_version(changed, timeline, catalog)
   proved require every i in 0..timeline.moments.size - 1 { is_weighed(timeline, catalog, i) }
 
-  claim if result is some(bytes) { takes_to_protect(timeline, catalog, number, bytes) }
+  claim if result is some(bytes) { takes_to_protect(timeline, catalog, number, bytes, keeping) }
 
-  around = timeline.protected_around(number) else return 0
+  around = timeline.protected_around(number, keeping) else return 0
   index = timeline.index_of(number)
   nearest = timeline.neighbors(index)
   if around == nearest { return timeline.moments[index].own_bytes }

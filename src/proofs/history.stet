@@ -39,14 +39,19 @@ proof fn others_stay_weighed(timeline: Timeline, catalog: Catalog, was: History,
   }
 }
 
-proof fn protected_are_listed(timeline: Timeline) {
-  claim every number in timeline.protected_numbers() {
-    timeline.has(number) and timeline.is_protected(number)
+proof fn moments_take_their_records(timeline: Timeline) {
+  claim timeline.moments.sum(retained => retained.record.bytes)
+    == timeline.records().sum(pair => pair.1.bytes)
+}
+
+proof fn protected_are_listed(timeline: Timeline, keeping: [Int]) {
+  claim every number in timeline.protected_numbers(keeping) {
+    timeline.has(number) and timeline.is_protected(number, keeping)
   }
 
   claim every number: Int {
-    if timeline.has(number) and timeline.is_protected(number) {
-      timeline.protected_numbers().has(number)
+    if timeline.has(number) and timeline.is_protected(number, keeping) {
+      timeline.protected_numbers(keeping).has(number)
     }
   }
 }
@@ -61,50 +66,80 @@ proof fn one_more_protected(
 ) {
   require more.moments == fewer.moments,
     fewer.has(number),
-    takes_to_protect(fewer, catalog, number, bytes)
+    takes_to_protect(fewer, catalog, number, bytes, [])
   require every other: Int {
-    more.is_protected(other) == (other == number or fewer.is_protected(other))
+    more.is_protected(other, []) == (other == number or fewer.is_protected(other, []))
   }
 
-  claim protected_bytes_of(more, catalog) == protected_bytes_of(fewer, catalog) + bytes
+  claim protected_bytes_of(more, catalog, []) == protected_bytes_of(fewer, catalog, []) + bytes
 
   filter_same(
     fewer.records(),
-    pair => more.is_protected(pair.0),
-    pair => pair.0 == number or fewer.is_protected(pair.0),
+    pair => more.is_protected(pair.0, []),
+    pair => pair.0 == number or fewer.is_protected(pair.0, []),
   )
-  protecting_takes(fewer, catalog, number, bytes)
+  protecting_takes(fewer, catalog, number, bytes, [])
 }
 
-spec fn protected_with(timeline: Timeline, number: Int) -> [(Int, Place)] {
-  timeline.records().filter(pair => pair.0 == number or timeline.is_protected(pair.0))
+// So does each moment that a change is keeping.
+proof fn one_more_kept(
+  timeline: Timeline,
+  catalog: Catalog,
+  keeping: [Int],
+  index: Int,
+  bytes: Int,
+) {
+  require timeline.has_all(keeping), 0 <= index < keeping.size
+  require takes_to_protect(timeline, catalog, keeping[index], bytes, keeping[..index])
+
+  claim protected_bytes_of(timeline, catalog, keeping[..index + 1])
+    == protected_bytes_of(timeline, catalog, keeping[..index]) + bytes
+
+  filter_same(
+    timeline.records(),
+    pair => timeline.is_protected(pair.0, keeping[..index + 1]),
+    pair => pair.0 == keeping[index] or timeline.is_protected(pair.0, keeping[..index]),
+  )
+  protecting_takes(timeline, catalog, keeping[index], bytes, keeping[..index])
 }
 
-proof fn protecting_takes(timeline: Timeline, catalog: Catalog, number: Int, bytes: Int) {
-  require timeline.has(number), takes_to_protect(timeline, catalog, number, bytes)
+spec fn protected_with(timeline: Timeline, number: Int, keeping: [Int]) -> [(Int, Place)] {
+  timeline.records().filter(pair => pair.0 == number or timeline.is_protected(pair.0, keeping))
+}
 
-  spec records = protected_with(timeline, number)
+proof fn protecting_takes(
+  timeline: Timeline,
+  catalog: Catalog,
+  number: Int,
+  bytes: Int,
+  keeping: [Int],
+) {
+  require timeline.has(number),
+    timeline.has_all(keeping),
+    takes_to_protect(timeline, catalog, number, bytes, keeping)
+
+  spec records = protected_with(timeline, number, keeping)
   spec kept = records.map(pair => pair.0)
   claim are_in_order(kept)
     and records.sum(pair => pair.1.bytes) + catalog.bytes_to_store(kept, kept.size)
-      == protected_bytes_of(timeline, catalog) + bytes
+      == protected_bytes_of(timeline, catalog, keeping) + bytes
 
   prove are_in_order(kept)
-  if timeline.is_protected(number) {
+  if timeline.is_protected(number, keeping) {
     filter_same(
       timeline.records(),
-      pair => timeline.is_protected(pair.0),
-      pair => pair.0 == number or timeline.is_protected(pair.0),
+      pair => timeline.is_protected(pair.0, keeping),
+      pair => pair.0 == number or timeline.is_protected(pair.0, keeping),
     )
   } else {
-    fewer = timeline.protected_numbers()
-    protected_are_listed(timeline)
+    fewer = timeline.protected_numbers(keeping)
+    protected_are_listed(timeline, keeping)
     prove every other in kept {
-      timeline.has(other) and (other == number or timeline.is_protected(other))
+      timeline.has(other) and (other == number or timeline.is_protected(other, keeping))
     }
 
     prove every i, retained in timeline.moments {
-      if retained.number == number or timeline.is_protected(retained.number) {
+      if retained.number == number or timeline.is_protected(retained.number, keeping) {
         kept.has(retained.number)
       }
     } by {
@@ -112,7 +147,7 @@ proof fn protecting_takes(timeline: Timeline, catalog: Catalog, number: Int, byt
     }
 
     prove every around: Neighbors {
-      if around.moment == number and timeline.is_unprotected_gap(around) {
+      if around.moment == number and timeline.is_unprotected_gap(around, keeping) {
         catalog.bytes_to_store(kept, kept.size)
           == catalog.bytes_to_store(fewer, fewer.size) + catalog.bytes_only_for(around)
       }
@@ -124,14 +159,18 @@ proof fn protecting_takes(timeline: Timeline, catalog: Catalog, number: Int, byt
     prove every i, retained in timeline.moments {
       if retained.number == number {
         records.sum(pair => pair.1.bytes)
-          == timeline.protected_records().sum(pair => pair.1.bytes) + retained.record.bytes
+          == timeline.protected_records(keeping).sum(pair => pair.1.bytes) + retained.record.bytes
       }
     } by {
       sum_differs_at(
         timeline.records(),
         i,
-        pair => if pair.0 == number or timeline.is_protected(pair.0) { pair.1.bytes } else { 0 },
-        pair => if timeline.is_protected(pair.0) { pair.1.bytes } else { 0 },
+        pair => if pair.0 == number or timeline.is_protected(pair.0, keeping) {
+          pair.1.bytes
+        } else {
+          0
+        },
+        pair => if timeline.is_protected(pair.0, keeping) { pair.1.bytes } else { 0 },
       )
     }
   }
@@ -158,18 +197,16 @@ proof fn one_moment_later(
 
   require catalog.has_grown_from(was.catalog, timeline.latest())
   require catalog.is_written_by(timeline.latest()), lists_every_version(changed, timeline, catalog)
-  require takes_to_protect(timeline, catalog, previous, bytes)
+  require takes_to_protect(timeline, catalog, previous, bytes, [])
 
-  claim bytes_of(timeline, catalog) - protected_bytes_of(timeline, catalog)
-    == was.freeable_bytes() + bytes
+  claim bytes_of(timeline, catalog) - protected_bytes_of(timeline, catalog, [])
+    == was.freeable_bytes([]) + bytes
 
   latest = timeline.latest()
   added = timeline.records()[count]
   prove timeline.records() == was.timeline.records() + [added]
-  prove timeline.moments.sum(retained => retained.record.bytes)
-    == timeline.records().sum(pair => pair.1.bytes)
-  prove was.timeline.moments.sum(retained => retained.record.bytes)
-    == was.timeline.records().sum(pair => pair.1.bytes)
+  moments_take_their_records(timeline)
+  moments_take_their_records(was.timeline)
 
   all_is_needed(timeline, catalog, changed)
   all_is_needed(was.timeline, was.catalog, was.changed)
@@ -177,18 +214,18 @@ proof fn one_moment_later(
 
   filter_same(
     was.timeline.records(),
-    pair => was.timeline.is_protected(pair.0),
-    pair => pair.0 == previous or timeline.is_protected(pair.0),
+    pair => was.timeline.is_protected(pair.0, []),
+    pair => pair.0 == previous or timeline.is_protected(pair.0, []),
   )
-  prove protected_with(timeline, previous) == was.timeline.protected_records() + [added]
-  protecting_takes(timeline, catalog, previous, bytes)
-  protected_are_listed(was.timeline)
-  fewer = was.timeline.protected_numbers()
+  prove protected_with(timeline, previous, []) == was.timeline.protected_records([]) + [added]
+  protecting_takes(timeline, catalog, previous, bytes, [])
+  protected_are_listed(was.timeline, [])
+  fewer = was.timeline.protected_numbers([])
   prove fewer.has(previous) and number_before(fewer, fewer.size) == previous
   one_moment_more(
     catalog,
     was.catalog,
-    protected_with(timeline, previous).map(pair => pair.0),
+    protected_with(timeline, previous, []).map(pair => pair.0),
     fewer,
     latest,
   )

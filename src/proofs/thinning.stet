@@ -9,16 +9,19 @@ proof fn everything_is_kept(history: History) {
   all_is_needed(timeline, history.catalog, history.changed)
 }
 
-proof fn only_protected_are_kept(history: History, kept: [Int], going: [Retained]) {
+proof fn only_protected_are_kept(history: History, kept: [Int], going: [Retained], keeping: [Int]) {
   require history.is_split_into(kept, going)
-  require every i in 0..kept.size - 1 { history.timeline.is_protected(kept[i]) }
-  claim history.bytes_to_keep(kept) == history.protected_bytes()
+  require every gone in going { not keeping.has(gone.number) }
+  require every i in 0..kept.size - 1 { history.timeline.is_protected(kept[i], keeping) }
+  claim history.bytes_to_keep(kept) == history.protected_bytes(keeping)
 
   timeline = history.timeline
-  protected_are_listed(timeline)
-  prove every number in timeline.protected_numbers() { kept.has(number) }
-  same_numbers(kept, timeline.protected_numbers())
-  prove every pair in timeline.records() { kept.has(pair.0) == timeline.is_protected(pair.0) }
+  protected_are_listed(timeline, keeping)
+  prove every number in timeline.protected_numbers(keeping) { kept.has(number) }
+  same_numbers(kept, timeline.protected_numbers(keeping))
+  prove every pair in timeline.records() {
+    kept.has(pair.0) == timeline.is_protected(pair.0, keeping)
+  }
 }
 
 // Keeping one more moment takes its record, and what only it needs between its neighbors.
@@ -52,7 +55,7 @@ proof fn one_more_goes(
   require history.is_split_into(kept, going), 0 <= index < kept.size - 1
   require history.timeline.moments.has(gone),
     gone.number == kept[index],
-    not history.timeline.is_protected(gone.number)
+    not history.timeline.is_protected(gone.number, [])
   require around.before == number_before(kept, index),
     around.moment == kept[index],
     around.after == kept[index + 1]
