@@ -4,6 +4,8 @@
 // A bitmap marks the first cell of each record, and the header says which of the two bitmaps is in
 // force. A commit writes only to free cells and the other bitmap, syncs them, and then switches the
 // header. So until that switch, nothing that the last commit needs has been touched.
+part record_file/copies
+
 import crc
 import io
 import ./cells { Cells, end_of_chain }
@@ -29,9 +31,7 @@ pub type RecordFile {
 
   // The pages in which the bitmap that isn't in force may differ from `bitmap`.
   stale_pages: Set<Int>,
-
-  // The whole file's checksum, which stands in for the header's trail until it has one.
-  checksum: u32? = none,
+  fingerprint: Fingerprint = :trail,
 }
   claim @cells.limit == @layout.cell_count and @bitmap.size == @layout.bitmap_bytes
   claim @layout.budget == @header.budget
@@ -90,14 +90,8 @@ pub fn open<E>(take file: io.File, path: Path, visit: fn(Place, [u8]) fails E) -
   if digest != header.digest { fail Damaged { part: "a record is missing" } }
   opened.recover(newest)
   io.sync_parent(path)  // A `create` that was killed may not have saved the name.
-  if header.trail == 0 { opened.checksum = checksum_of(opened.file) }
+  opened.fingerprint = opened.take_fingerprint()
   opened
-}
-
-fn checksum_of(file: io.File) -> u32 {
-  var checksum: u32 = 0
-  file.read_with(chunk => checksum = crc.crc32c(checksum, chunk))
-  checksum
 }
 
 // Returns the later of the two copies that are whole, and which one it is.
@@ -162,20 +156,6 @@ fn RecordFile.recover(self, newest: Copy) {
   @file.sync()
 }
 
-// Fails with `changed` if another copy has been written over the file, or put in its place. The
-// locks don't keep out a program such as `cp`.
-pub fn RecordFile.check_unchanged(self) {
-  claim never uses files except [files.read]
-
-  stat = @file.stat()
-  encoded = @header.encode()
-  is_unchanged = (io.stat(@path) else stat).is_same_file(stat)
-    and stat.size == @layout.cell_offset(@cells.links.size)
-    and @file.read_exact(0, 2 * header_bytes) == encoded + encoded
-    and (@checksum is none or @checksum == checksum_of(@file))
-  if not is_unchanged { fail @file.error(:changed) }
-}
-
 // Returns how many bytes of the budget this record would take.
 pub fn RecordFile.cost(self, record: Record) -> Int {
   claim result == @layout.space_for(record.encoded_size())
@@ -236,6 +216,7 @@ fn RecordFile.body_at(self, place: Place) -> List<u8>? {
 
 // Takes from the disk now what the file will need when its records take `more_bytes` than they do.
 // It writes zeros, since a resize would only leave a hole. Recovery cuts off any that go unused.
+// The change that this is part of has to begin with `check_unchanged`.
 pub fn RecordFile.grow_for(self, more_bytes: Int) {
   require more_bytes <= @free_bytes()
 
@@ -245,6 +226,7 @@ pub fn RecordFile.grow_for(self, more_bytes: Int) {
 }
 
 // Adds records that fit in `free_bytes`, and returns their places in the same order.
+// The change that this is part of has to begin with `check_unchanged`.
 pub fn RecordFile.add(edit self, records: [Record]) -> List<Place> {
   claim if succeeds {
     result.size == records.size
@@ -272,6 +254,8 @@ pub fn RecordFile.add(edit self, records: [Record]) -> List<Place> {
   places
 }
 
+// Removes records, and frees their cells.
+// The change that this is part of has to begin with `check_unchanged`.
 pub fn RecordFile.remove(edit self, places: [Place]) {
   // A cell may be written over only once no crash can bring its record back.
   claim before Cells.release(_, _) { has_committed(places, are_added: false) }
@@ -319,6 +303,7 @@ fn RecordFile.write_record(edit self, record: Record) -> Place {
   Place { first_cell: chain[0], checksum, bytes: chain.size * @layout.cell_bytes }
 }
 
+// Crash safety rests on the order of the writes and syncs here.
 fn RecordFile.commit(edit self, places: [Place], are_added: Bool) {
   // Both copies are written, so by the time that it returns, the first has been synced.
   claim if succeeds { RecordFile.write_header.calls.size == 2 }
@@ -329,28 +314,10 @@ fn RecordFile.commit(edit self, places: [Place], are_added: Bool) {
   // The header only switches to a bitmap that's finished.
   claim before RecordFile.write_bitmap_page(_, _) { RecordFile.write_header never called }
 
-  var changed_pages = Set<Int>()
-  for place in places {
-    index = Int(place.first_cell / 8)
-    bit: u8 = 1 << (place.first_cell % 8)
-    if ((@bitmap[index] & bit) != 0) == are_added { panic("a record was added or removed twice") }
-    @bitmap[index] ^= bit
-    @header.digest = if are_added {
-      @header.digest +% place.checksum
-    } else {
-      @header.digest -% place.checksum
-    }
+  pages = @update_bitmap(places, are_added)
+  @update_header(places, are_added)
 
-    @header.trail = extend_trail(@header.trail, place, @cells.chain(place.first_cell))
-    changed_pages.add(index / page_bytes)
-  }
-
-  @checksum = none
-  @header.commits += 1
-  @header.cells = u32(@cells.links.size)
-  pages = @stale_pages.union(changed_pages)
   for page in pages { @write_bitmap_page(page * page_bytes) }
-  @stale_pages = changed_pages
   @file.sync()
 
   @write_header(0)
@@ -360,10 +327,35 @@ fn RecordFile.commit(edit self, places: [Place], are_added: Bool) {
   @write_header(1)
 }
 
-fn extend_trail(trail: u32, place: Place, chain: [u32]) -> u32 {
-  var extended = crc.crc32c(trail, place.checksum.le_bytes())
-  for cell in chain { extended = crc.crc32c(extended, cell.le_bytes()) }
-  extended
+// Marks or unmarks the records in memory, and returns the pages that the commit has to write.
+fn RecordFile.update_bitmap(edit self, places: [Place], are_added: Bool) -> Set<Int> {
+  var changed_pages = Set<Int>()
+  for place in places {
+    index = Int(place.first_cell / 8)
+    bit: u8 = 1 << (place.first_cell % 8)
+    if ((@bitmap[index] & bit) != 0) == are_added { panic("a record was added or removed twice") }
+    @bitmap[index] ^= bit
+    changed_pages.add(index / page_bytes)
+  }
+
+  pages = @stale_pages.union(changed_pages)
+  @stale_pages = changed_pages
+  pages
+}
+
+// Makes the header in memory the one that the commit will write.
+fn RecordFile.update_header(edit self, places: [Place], are_added: Bool) {
+  for place in places {
+    @header.digest = if are_added {
+      @header.digest +% place.checksum
+    } else {
+      @header.digest -% place.checksum
+    }
+  }
+
+  @extend_trail(places)
+  @header.commits += 1
+  @header.cells = u32(@cells.links.size)
 }
 
 fn RecordFile.write_bitmap_page(self, start: Int) {

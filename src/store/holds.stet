@@ -21,7 +21,7 @@ pub fn Store.pin(edit self, name: Str, moment: Int, now: Moment) -> List<Discard
   // It's refused only for a name that's taken, a moment that's gone, or a failure to make room.
   claim if fails NameProblem(_) { (old self).hold_named(name) is not none }
   claim if fails timeline.Unreadable(_) { not (old @history).timeline.has(moment) }
-  claim if fails Full(_) { Store.make_room failed Full(_) }
+  claim if fails Full(_) { Store.prepare_to_add failed Full(_) }
 
   if @history.timeline.holds.get(name) is some(Hold { moment: held, kind: :pin(_) }) {
     if held == moment { return [] }
@@ -30,7 +30,7 @@ pub fn Store.pin(edit self, name: Str, moment: Int, now: Moment) -> List<Discard
   @check_name_is_free(name)
   @check_retained(moment)
   record = Label.pin(name, moment).record()
-  discarded = @make_room([record], @span_until(now), keeping: [moment], may_use_reserve: false)
+  discarded = @prepare_to_add([record], @span_until(now), keeping: [moment], may_use_reserve: false)
   @save_pin(name, moment, record)
   discarded
 }

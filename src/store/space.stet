@@ -22,9 +22,13 @@ spec fn Store.has_given_up(self, discarded: [Discarded], earlier: Store) -> Bool
 // them, a store that's full of current data could never be made smaller.
 fn Store.reserve(self) -> Int { 2 * @file.layout.cell_bytes }
 
-// Frees enough for these records. That's a commit of its own, since there may be nowhere to write
-// them until the discarded moments are gone for good.
-fn Store.make_room(
+// Does the two things that have to come before `RecordFile.add`. It checks that no other copy has
+// replaced the file, and makes room for the records. The check comes once it's known that they can
+// fit, so that a refusal needn't look at the file.
+//
+// Making room is a commit of its own, since there may be nowhere to write the records until the
+// discarded moments are gone for good.
+fn Store.prepare_to_add(
   edit self,
   records: [Record],
   span: Span,
@@ -33,6 +37,7 @@ fn Store.make_room(
 ) -> List<Discarded> {
   proved require @history.timeline.has_all(keeping)
 
+  claim if succeeds { RecordFile.check_unchanged returned _ }
   claim @history.timeline.has_all(keeping)
   claim if succeeds { @has_given_up(result, old self) }
   claim identical(@history.timeline.holds, old @history.timeline.holds)

@@ -86,8 +86,12 @@ pub fn Store.write(edit self, changes: Changes, now: Moment, keeping: [Int] = []
 
   if records.is_empty() { return Outcome { moment: none } }
   records.push(Label.moment(number, span.now, span.began).record())
-  discarded =
-    @make_room(records, span, keeping, may_use_reserve: keys.all(((_, is_deletion)) => is_deletion))
+  discarded = @prepare_to_add(
+    records,
+    span,
+    keeping,
+    may_use_reserve: keys.all(((_, is_deletion)) => is_deletion),
+  )
 
   places = @file.add(records)
   var entries = Map<Text, Entry>()
