@@ -2,7 +2,8 @@
 import io
 import server/scenarios { CommandResult, HostProcess, becomes_true, main_host, start_command }
 import ./helpers {
-  answers, failure, lines, link_store, result_within, session, start_holder, store_file, with_store,
+  answers, batch, failure, lines, link_store, result_within, session, start_holder, store_file,
+  with_store,
 }
 
 // Writes over the file in place, as `cp` does.
@@ -80,7 +81,7 @@ test "a session goes on after an identical copy, or a new link" with scenarios {
   })
 }
 
-fn write_base() {
+fn write_before_fork() {
   _ = session([
     "put a {"x".repeat(900)}",
     "pin kept",
@@ -90,8 +91,8 @@ fn write_base() {
   ])
 }
 
-// Each of these changes a store that `write_base` wrote, in any order. In another order, the pins
-// leave the same records in other cells.
+// Each of these changes a store that `write_before_fork` wrote, in any order. In another order, the
+// pins leave the same records in other cells.
 table Edit | line: Str {
   pin_x    | "pin x at 1"
   pin_y    | "pin y at 1"
@@ -108,7 +109,7 @@ fn changing_commands() -> List<Text> {
     "put e 1",
     "put c 2",
     "delete a",
-    "begin\nput d 2\ncommit",
+    batch(["put d 2"]).join("\n"),
     "revert 1",
     "pin z",
     "unpin kept",
@@ -119,7 +120,7 @@ fn changing_commands() -> List<Text> {
 
 fn expect_to_notice_fork(ours: [Edit], theirs: [Edit], is_same_session: Bool, command: Str) {
   with_store("4K", () => {
-    write_base()
+    write_before_fork()
     base = store_file()
     _ = session(each_once(theirs))
     fork = store_file()

@@ -2,6 +2,7 @@
 import server/scenarios { CommandResult, write_file }
 import ./helpers { answers, batch, failure, lines, session, store_file, with_store }
 
+// Changes this text wherever it's in the store's file, so that it fails its checksum.
 fn damage(value: Str) {
   write_file("store/history", store_file().replace(value, value.upper_ascii()))
 }
@@ -9,7 +10,7 @@ fn damage(value: Str) {
 test "a scan shows the other values before it reports a damaged one" with scenarios {
   with_store("1K", () => {
     _ = session(["put 'a b' precious", "put c fine"])
-    write_file("store/history", store_file().replace("precious", "previous"))
+    damage("precious")
     expect session(["scan"])
       == CommandResult { ..failure(3, "the value of 'a b' is damaged"), stdout: "c = fine\n" }
   })

@@ -2,8 +2,8 @@
 import server/scenarios { CommandResult, check_all_or_nothing, power_loss, run_command, write_file }
 import /src/main
 import ./helpers {
-  Change, answers, fill_around_mistake, fill_store, lines, numbers_after, session, store_file,
-  with_store, write_reader,
+  Change, answers, batch, fill_around_mistake, lines, numbers_after, save_read_script, session,
+  store_file, with_store, write_mixed_history,
 }
 
 test "whatever fails, a store is created whole or not at all" with scenarios {
@@ -26,8 +26,8 @@ test "whatever fails, a change that has room is made whole or not at all" with s
   set_time_limit(120s)
   change = each(Change.all)
   with_store("4K", () => {
-    fill_store()
-    write_reader()
+    write_mixed_history()
+    save_read_script()
     check_all_or_nothing("run store", input: change.script, reads: ["run store read"])
   })
 }
@@ -37,13 +37,8 @@ test "whatever fails, a change that has room is made whole or not at all" with s
 fn nth_value(number: Int) -> Text { "v{number}".pad_end(3 + number * 37 % 100, '_') }
 
 fn nth_write(number: Int) -> List<Text> {
-  [
-    "clock 2026-01-{number.zero_pad(2)}",
-    "begin",
-    "put a {nth_value(number)}",
-    if number % 2 == 1 { "put odd {number}" } else { "delete odd" },
-    "commit",
-  ]
+  odd = if number % 2 == 1 { "put odd {number}" } else { "delete odd" }
+  ["clock 2026-01-{number.zero_pad(2)}"] + batch(["put a {nth_value(number)}", odd])
 }
 
 fn nth_scan(number: Int) -> CommandResult {

@@ -76,21 +76,24 @@ pub fn link_store() {
   })
 }
 
-// A full store with a pin, several keys and a deletion. Any write has to discard something.
-pub fn fill_store() {
+// Writes five moments, with a pin, several keys and a deletion. That fills a 1K store, so that any
+// write has to discard something, and leaves room in a larger one.
+pub fn write_mixed_history() {
   _ = session([
     "clock 2026-01-01", "put a 1", "pin first", "put b 1", "delete a", "put b 2", "put c 1",
   ])
 }
 
-pub table Change | script: Str {
-  batch          | "begin\nput a a-value-that-is-long-enough-to-need-a-second-cell\ndelete b\ncommit\n"
+// Each kind of commit that can follow `write_mixed_history`.
+pub table Change | script: Text {
+  write          | lines(batch(["put a a-value-that-is-long-enough-to-need-a-second-cell", "delete b"]))
   pin            | "pin second at 2\n"
   unpin          | "unpin first\n"
 }
 
-// Reading these shows every value at every moment, with no time from the machine's clock.
-pub fn write_reader() {
+// Saves a script named `read`, which shows every value of that history, and no time from the
+// machine's clock.
+pub fn save_read_script() {
   write_file("read", lines(["usage", "scan"] + List.filled_by(4, index => "scan at {index + 1}")))
 }
 

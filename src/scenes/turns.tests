@@ -1,15 +1,15 @@
 // Sessions that want one store at the same time.
 import server/scenarios { CommandResult, check_concurrent, run_command, start_command }
 import ./helpers {
-  Change, Route, answers, failure, fill_around_mistake, fill_store, link_store, numbers_after,
-  result_within, session, start_holder, store_file, with_store, write_reader,
+  Change, Route, answers, failure, fill_around_mistake, link_store, numbers_after, result_within,
+  save_read_script, session, start_holder, store_file, with_store, write_mixed_history,
 }
 
 test "two sessions at once act as if one ran after the other" with scenarios {
   (first, second) = (each(Change.all), each(Change.all))
   with_store("1K", () => {
-    fill_store()
-    write_reader()
+    write_mixed_history()
+    save_read_script()
     check_concurrent(
       "run store",
       "run store",
@@ -23,7 +23,7 @@ test "two sessions at once act as if one ran after the other" with scenarios {
 test "a revert and an edit at once act as if one ran after the other" with scenarios {
   with_store("1K", () => {
     fill_around_mistake()
-    write_reader()
+    save_read_script()
     check_concurrent(
       "run store",
       "run store",

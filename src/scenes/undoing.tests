@@ -173,7 +173,7 @@ test "a revert undoes an import, and keeps the edits that followed it" with scen
 }
 
 // Fills a 1K store with five moments, of which the first is the cheapest to give up.
-fn write_five() {
+fn fill_with_oldest_cheapest() {
   _ = session([
     "clock 2026-01-05", "put ada one", "clock 2026-01-06", "put ada two", "clock 2026-01-07",
     "put ada three", "clock 2026-03-01", "put ada four", "clock 2026-06-01", "put ada five",
@@ -182,7 +182,7 @@ fn write_five() {
 
 test "a revert gives up another moment in place of FROM" with scenarios {
   with_store("1K", () => {
-    write_five()
+    fill_with_oldest_cheapest()
     expect session(["clock 2026-06-02", "plan 128", "revert 1", "moments"]) == answers([
       "would discard moment 1, freeing 128 bytes",
       "discarded moment 2, freeing 128 bytes",
@@ -212,7 +212,7 @@ test "a revert gives up another moment in place of FROM" with scenarios {
 
 test "a revert that can't fit is refused, and costs nothing" with scenarios {
   with_store("1K", () => {
-    write_five()
+    fill_with_oldest_cheapest()
     _ = session(["clock 2026-06-02", "revert 1"])
     _ = session(["clock 2026-07-01"] + batch(["put ada {"a".repeat(250)}", "put bob one"]))
     _ = session(["clock 2026-07-02"] + batch(["put ada six", "put bob two"]))

@@ -29,19 +29,18 @@ test "a write that changes nothing makes no moment" with scenarios {
 test "a batch is one moment, in which a key's last change counts" with scenarios {
   with_store("4K", () => {
     _ = session(["put a 1"])
-    expect session([
-      "begin", "delete a", "put b 1", "put b 2", "put c 3", "delete c", "commit", "scan",
-    ]) == answers(["wrote moment 2", "b = 2"])
-    expect session(["begin", "put b 9", "abort", "begin", "commit", "scan"])
+    expect session(batch(["delete a", "put b 1", "put b 2", "put c 3", "delete c"]) + ["scan"])
+      == answers(["wrote moment 2", "b = 2"])
+    expect session(["begin", "put b 9", "abort"] + batch([]) + ["scan"])
       == answers(["unchanged", "b = 2"])
   })
 }
 
 test "a batch that's refused, broken or unfinished writes nothing" with scenarios {
   with_store("1K", () => {
-    expect session(["begin", "put a 1", "put b {"x".repeat(600)}", "commit", "scan"])
+    expect session(batch(["put a 1", "put b {"x".repeat(600)}"]) + ["scan"])
       == answers(["refused: this needs 832 bytes, and at most 704 can be made free"], 1)
-    expect session(["begin", "put a 1", "get a", "commit"])
+    expect session(batch(["put a 1", "get a"]))
       == failure(2, "line 3: only put and delete can come between begin and commit")
     expect session(["begin", "put a 1"])
       == failure(2, "the script ends before its commit, so that batch wasn't written")
