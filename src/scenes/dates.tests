@@ -198,12 +198,19 @@ test "a thinned store is read by date where no moment is missing" with scenarios
 }
 
 test "a date that may mean a discarded moment is refused, and changes nothing" with scenarios {
-  when = each("2026-01-05T00:00:00Z", "2026-01-05", "2026-01-20", "2026-02-02")
+  when = each(
+    "2026-01-05T00:00:00Z",
+    "2026-01-05",
+    "2026-01-20",
+    "2026-02-02",
+    "2026-02-02T23:59:59.999Z",
+  )
   with_store("1K", () => {
     thin_february()
     before = store_file()
     commands = [
-      "get ada at T", "scan at T", "pin p at T", "open p at T", "diff T nobody", "revert 1 T",
+      "get ada at T", "scan at T", "pin p at T", "open p at T", "diff T nobody", "diff T 2",
+      "revert 1 T",
     ]
     unsure = "refused: that time may mean a discarded moment; the nearest retained are 1 and 3"
     expect session(commands.map(command => command.replace("T", when)))
@@ -212,19 +219,10 @@ test "a date that may mean a discarded moment is refused, and changes nothing" w
   })
 }
 
-test "a time between two retained moments isn't said to have been discarded" with scenarios {
+test "a time is only said to have been discarded once it's before every retained moment"
+    with scenarios {
   with_store("1K", () => {
     thin_february()
-    unsure = "refused: that time may mean a discarded moment; the nearest retained are 1 and 3"
-    times: List<Text> = [
-      "get ada at 2026-01-05",
-      "scan at 2026-02-02T23:59:59.999Z",
-      "pin late at 2026-01-20",
-      "open late at 2026-01-20",
-      "diff 2026-01-20 2",
-    ]
-
-    expect session(times) == answers(times.map(_ => unsure), 1)
     expect session([
       "clock 2026-12-01",
       "revert 2 2026-01-20",
