@@ -65,29 +65,12 @@ fn Session.carry_out(edit self, command: Command) {
     :begin => @batch = Changes()
     :commit => @write(@end_batch())
     :abort => _ = @end_batch()
-    :pin(name, target) => {
-      moment = @resolve(target)
-      print_discarded(@store.pin(name, moment, @now()))
-      Console.print("pinned moment {moment} as {quote(name)}")
-    }
-    :unpin(name) => {
-      @store.unpin(name)
-      Console.print("unpinned {quote(name)}")
-    }
-    :open(name, target) => {
-      moment = @resolve(target)
-      @store.open_snapshot(name, moment)
-      Console.print("opened moment {moment} as {quote(name)}")
-    }
-    :close(name) => {
-      @store.close_snapshot(name)
-      Console.print("closed {quote(name)}")
-    }
+    :pin(name, target) => @pin(name, target)
+    :unpin(name) => @unpin(name)
+    :open(name, target) => @open_snapshot(name, target)
+    :close(name) => @close_snapshot(name)
     :moments => @list_moments()
-    :usage => {
-      Usage { budget, used, free, reserved } = @store.usage()
-      Console.print("{budget} bytes: {used} used, {free} free, {reserved} reserved")
-    }
+    :usage => @show_usage()
     :plan(bytes) => @plan(bytes)
     :clock(wanted) => @set_clock(wanted)
   }
@@ -131,7 +114,7 @@ fn Session.resolve(self, target: Target) -> Int {
 // If both moments are bad, the refusal is FROM's, even when TO is an unknown name.
 fn Session.resolve_both(self, comparison: Comparison) -> (Int, Int) {
   from = @resolve(comparison.from)
-  _ = @store.history.timeline.find(from)
+  @store.check_retained(from)
   (from, @resolve(comparison.to))
 }
 
@@ -210,16 +193,38 @@ fn print_discarded(discarded: [Discarded]) {
   }
 }
 
+fn Session.pin(edit self, name: Str, target: Target) {
+  moment = @resolve(target)
+  print_discarded(@store.pin(name, moment, @now()))
+  Console.print("pinned moment {moment} as {quote(name)}")
+}
+
+fn Session.unpin(edit self, name: Str) {
+  @store.unpin(name)
+  Console.print("unpinned {quote(name)}")
+}
+
+fn Session.open_snapshot(edit self, name: Str, target: Target) {
+  moment = @resolve(target)
+  @store.open_snapshot(name, moment)
+  Console.print("opened moment {moment} as {quote(name)}")
+}
+
+fn Session.close_snapshot(edit self, name: Str) {
+  @store.close_snapshot(name)
+  Console.print("closed {quote(name)}")
+}
+
 fn Session.list_moments(self) {
   var notes = Map<Int, Text>()
-  holds = @store.history.timeline.holds
+  holds = @store.holds()
   for name in holds.keys().sorted() {
     hold = holds[name]
     how = if hold.kind is :pin(_) { "pinned" } else { "open" }
     notes.get_or_insert(hold.moment, "").add(", {how} as {quote(name)}")
   }
 
-  for retained in @store.history.timeline.moments {
+  for retained in @store.moments() {
     number = retained.number
     weight = if number == @store.latest() {
       "latest"
@@ -233,11 +238,16 @@ fn Session.list_moments(self) {
   }
 }
 
+fn Session.show_usage(self) {
+  Usage { budget, used, free, reserved } = @store.usage()
+  Console.print("{budget} bytes: {used} used, {free} free, {reserved} reserved")
+}
+
 fn Session.plan(self, bytes: Size) {
-  discarded = @store.plan(bytes, @now())
-  if discarded.is_empty() { Console.print("nothing would be discarded") }
-  for moment in discarded {
-    Console.print("would discard moment {moment.number}, freeing {moment.bytes} bytes")
+  planned = @store.plan(bytes, @now())
+  if planned.is_empty() { Console.print("nothing would be discarded") }
+  for step in planned {
+    Console.print("would discard moment {step.number}, freeing {step.bytes} bytes")
   }
 }
 
@@ -263,7 +273,7 @@ fn Session.set_clock(edit self, clock: Moment?) {
     if wanted > Clock.now() { fail Mistake { message: "that time is in the future" } }
 
     // Moments that were written at one setting of the clock are microseconds apart.
-    if @store.history.timeline.moments.last() is some(latest) and wanted + 1s <= latest.time {
+    if @store.moments().last() is some(latest) and wanted + 1s <= latest.time {
       fail Mistake {
         message: "that time is before the latest moment, {time.format_ms(latest.time)}",
       }

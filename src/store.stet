@@ -9,7 +9,7 @@ import ./place { Place }
 import ./policy { Span }
 import ./record { Record }
 import ./record_file { RecordFile }
-import ./timeline { Hold, Number }
+import ./timeline { Hold, Number, Retained }
 import ./versions { Entry }
 
 // After an `io.Error` from a change, the store has to be opened again before it's used.

@@ -4,6 +4,9 @@ part of store
 // Pins and snapshots share one set of names.
 pub type NameProblem = taken(Text) | unknown(Text) | no_such_pin(Text) | no_such_snapshot(Text)
 
+// Returns each pin and snapshot, by its name.
+pub fn Store.holds(self) -> read Map<Text, Hold> { @history.timeline.holds }
+
 spec fn Store.hold_named(self, name: Str) -> Hold? { @history.timeline.holds.get(name) }
 
 spec fn Store.is_pinned(self, moment: Int, name: Str) -> Bool {

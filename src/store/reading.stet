@@ -13,8 +13,11 @@ pub data Difference { key: Str, at_from: Text?, at_to: Text? }
 
 pub fn Store.latest(self) -> Int { @history.timeline.latest() }
 
+// Returns the retained moments, oldest first.
+pub fn Store.moments(self) -> [Retained] { @history.timeline.moments }
+
 // Fails as a read of this moment would, if it isn't retained.
-fn Store.check_retained(self, moment: Int) { _ = @history.timeline.find(moment) }
+pub fn Store.check_retained(self, moment: Int) { _ = @history.timeline.find(moment) }
 
 // Returns the moment that a pin or a snapshot holds.
 pub fn Store.moment_named(self, name: Str) -> Int {
