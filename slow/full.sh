@@ -2,24 +2,24 @@
 # Fills the smallest store whose cells are larger than 64 bytes, to its last cell. That takes a GiB
 # of disk, so the gate leaves it out. Run it in an empty folder, with PROGRAM set to the built program.
 set -eu
+. "$(dirname "$0")/../test/helpers.sh"
 
 budget=1073741825
 "$PROGRAM" create store --budget $budget
 
-put() { printf 'put %s ' "$1"; head -c "$2" /dev/zero | tr '\0' z; echo; }
 free_bytes() { echo usage | "$PROGRAM" run store | awk '{ print $5 }'; }
 
 # Every moment is pinned, so that nothing can be given up.
-for n in $(seq 32); do put "key$n" 32000000; echo "pin pin$n"; done | "$PROGRAM" run store > /dev/null
+for n in $(seq 32); do put_huge "key$n" 32000000; echo "pin pin$n"; done | "$PROGRAM" run store > /dev/null
 
 # A cell holds 124 of its 128 bytes. The moment takes a cell, and this value's prefix and label 23 bytes.
 free=$(free_bytes)
 largest=$(((free / 128 - 1) * 124 - 23))
 {
-  put last $((largest + 1))
-  put last $largest
+  put_huge last $((largest + 1))
+  put_huge last $largest
   printf 'put a 1\ndelete last\nput a 1\n'
-} | "$PROGRAM" run store > out || test $? = 1
+} | expect_exit 1 "$PROGRAM" run store
 
 diff - out <<END
 refused: this needs $((free + 128)) bytes, and at most $free can be made free

@@ -1,6 +1,7 @@
 #!/bin/sh
 # Reads a long history by time with the built program, before and after it's thinned.
 set -eu
+. "$(dirname "$0")/helpers.sh"
 
 # Moment n + 1 is written n seconds into 1 March, and gives the key the value n.
 stamp='function stamp(n) {
@@ -19,11 +20,9 @@ awk -v count="$count" "$stamp"' BEGIN {
 awk -v count="$count" 'BEGIN { for (n = 0; n < count; n++) print "a = " n }' | cmp - found
 
 # This pushes out about a fifth of them. A time is then answered just if both of its sides remain.
-{ printf 'put big '; head -c $((count * 25)) /dev/zero | tr '\0' z; echo; } | "$PROGRAM" run store > out
+put_huge big $((count * 25)) | "$PROGRAM" run store > out
 grep -q '^discarded' out
-code=0
-"$PROGRAM" run store reads > found || code=$?
-test "$code" = 1
+expect_exit 1 "$PROGRAM" run store reads
 echo moments | "$PROGRAM" run store | awk '{
   for (n = before ? before : 1; n < $2; n++) {
     if (before && $2 == before + 1) print "a = " n - 1
@@ -31,4 +30,4 @@ echo moments | "$PROGRAM" run store | awk '{
     else print "refused: that moment was discarded; the nearest retained is " $2
   }
   before = $2
-}' | cmp - found
+}' | cmp - out

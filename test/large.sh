@@ -1,6 +1,7 @@
 #!/bin/sh
 # Runs the built program on many records, on one huge value, and with the largest budget.
 set -eu
+. "$(dirname "$0")/helpers.sh"
 
 # 50,000 records, and then 3,000 batches of 20 updates, which is more than the budget holds.
 "$PROGRAM" create store --budget 16M
@@ -17,7 +18,7 @@ awk 'BEGIN {
 grep -q '^discarded' out
 
 # One value that pushes out about half of that history.
-{ printf 'big = '; head -c 4000000 /dev/zero | tr '\0' z; echo; } > big
+{ printf 'big = '; huge_value 4000000; } > big
 sed 's/^big =/put big/' big | "$PROGRAM" run store > out
 echo 'get big' | "$PROGRAM" run store | cmp - big
 

@@ -2,6 +2,7 @@
 # Pipes one session into another on the same store. Whichever gets the store can't finish without
 # the other, so this only ends when the other gives up waiting, which takes 30 seconds.
 set -eu
+. "$(dirname "$0")/helpers.sh"
 
 "$PROGRAM" create store --budget 2M
 awk 'BEGIN {
@@ -11,8 +12,7 @@ awk 'BEGIN {
 }' | "$PROGRAM" run store > out
 cp store/history before
 
-code=0
-timeout 120 sh > out 2> err <<'END' || code=$?
+capture timeout 120 sh <<'END'
 echo 'scan at audit' | "$PROGRAM" run store | sed 's/^\(.*\) = /put \1 /' | "$PROGRAM" run store
 END
 if [ $code = 124 ]; then

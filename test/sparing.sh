@@ -1,8 +1,7 @@
 #!/bin/sh
 # Makes room for bulky values with the built program, in stores that have long histories.
 set -eu
-
-put_report() { printf 'put report '; head -c "$1" /dev/zero | tr '\0' "$2"; echo; }
+. "$(dirname "$0")/helpers.sh"
 
 # A year of daily totals outlasts three reports, since the first report is enough alone.
 "$PROGRAM" create year --budget 1M
@@ -11,7 +10,7 @@ awk 'BEGIN {
   for (month = 1; month <= 12; month++)
     for (day = 1; day <= days[month]; day++) printf "clock 2026-%02d-%02d\nput total %d\n", month, day, ++n
 }' | "$PROGRAM" run year > out
-for letter in a b c; do put_report 400000 $letter; done | "$PROGRAM" run year > out
+for letter in a b c; do put_huge report 400000 $letter; done | "$PROGRAM" run year > out
 diff - out <<'END'
 wrote moment 366
 wrote moment 367
@@ -22,7 +21,8 @@ END
 # Here 10,000 moments all see the first report, so none can be spared, though there's room for the
 # record of each.
 "$PROGRAM" create shared --budget 4M
-{ put_report 2000000 a; seq 10000 | sed 's|.*|put gift/& x|'; put_report 1 b; } | "$PROGRAM" run shared > out
-put_report 2000000 c | "$PROGRAM" run shared > out
+{ put_huge report 2000000 a; seq 10000 | sed 's|.*|put gift/& x|'; put_huge report 1 b; } |
+  "$PROGRAM" run shared > out
+put_huge report 2000000 c | "$PROGRAM" run shared > out
 test "$(grep -c '^discarded' out)" = 10001
 test "$(echo scan | "$PROGRAM" run shared | wc -l)" = 10001
