@@ -242,7 +242,6 @@ pub fn Timeline.protected_around(self, number: Int, keeping: [Int]) -> Neighbors
 
   var around = Neighbors { before: 0, moment: number, after: @latest() }
   for _, hold in @holds {
-    invariant around.moment == number and @are_protected(around, keeping)
     invariant every name, done in @holds { _rest.has(name) or around.is_outside(done.moment) }
 
     around.close_in(hold.moment)

@@ -128,7 +128,6 @@ pub fn History.plan(self, wanted: Int, span: Span) -> List<Planned> fails NoRoom
     })
 
     _ = kept.remove(index)
-    prove around.is_gap_in(kept)
   }
 
   proof same_numbers(kept, choice.kept)
@@ -221,6 +220,7 @@ fn History.cost_of_keeping(self, keeping: [Int]) -> Int? {
 
   var cost = 0
   for index, number in keeping {
+    // Each is weighed with the earlier ones protected, so nothing that two share is counted twice.
     invariant cost == @protected_bytes(keeping[..index]) - @protected_bytes([])
 
     bytes = try weight_among_protected(@timeline, @catalog, @changed, number, keeping[..index])
@@ -295,7 +295,6 @@ fn History.choose(
 
     invariant freed < wanted and trial.holds.is_empty() and are_counted_right(counted, @catalog)
     invariant @is_split_into(left.numbers(), going)
-    invariant every gone in going { not keeping.has(gone.number) }
     invariant freed == @bytes() - @bytes_to_keep(left.numbers())
     invariant @is_tried_by(left, runs)
     invariant every i in 0..left.moments.size - 1 { is_weighed(left, @catalog, i) }

@@ -217,8 +217,6 @@ fn History.nearest_counted(self, around: Neighbors, target: Int, counted: Versio
 
   var low = target, high = target, keys_below = 0, keys_above = 0
   loop {
-    invariant 0 <= low <= target <= high <= @timeline.moments.size
-
     if counted.has(around.at(@timeline.number_before(low))) { return low }
     if counted.has(around.at(@timeline.number_before(high))) { return high }
 

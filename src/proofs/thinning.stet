@@ -17,7 +17,6 @@ proof fn only_protected_are_kept(history: History, kept: [Int], going: [Retained
 
   timeline = history.timeline
   protected_are_listed(timeline, keeping)
-  prove every number in timeline.protected_numbers(keeping) { kept.has(number) }
   same_numbers(kept, timeline.protected_numbers(keeping))
   prove every pair in timeline.records() {
     kept.has(pair.0) == timeline.is_protected(pair.0, keeping)
