@@ -72,7 +72,7 @@ spec fn protected_bytes_of(timeline: Timeline, catalog: Catalog, keeping: [Int])
     + catalog.bytes_to_store(kept, kept.size)
 }
 
-// What giving up every unprotected moment would free.
+// What giving up every unprotected moment would free. Those in `keeping` count as protected.
 pub spec fn History.freeable_bytes(self, keeping: [Int]) -> Int {
   @bytes() - @protected_bytes(keeping)
 }

@@ -92,6 +92,8 @@ pub fn History.free(edit self, wanted: Int, span: Span, keeping: [Int] = []) -> 
   if wanted <= 0 { return [] }
   var counted = VersionBytes()
   choice = @decide(wanted, span, keeping, edit counted) catch no_room {
+    // The count is remembered as it would be with nothing in `keeping`, so that any change can use
+    // it.
     if @cost_of_keeping(keeping) is some(bytes) { @known_freeable = no_room.freeable + bytes }
     fail no_room
   }
