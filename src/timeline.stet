@@ -317,6 +317,14 @@ pub fn Timeline.set_own_bytes(edit self, index: Int, bytes: Int) {
   @moments[index].own_bytes = bytes
   prove @records() == (old self).records()
   prove @latest() == (old self).latest()
+  spec was = old self
+
+  // Without this, the proof needs the longer search.
+  proof filter_same(
+    @records(),
+    pair => @is_protected(pair.0, []),
+    pair => was.is_protected(pair.0, []),
+  )
 }
 
 pub fn Timeline.hold(edit self, name: Str, hold: Hold) fails Unreadable {
